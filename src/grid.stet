@@ -1,0 +1,72 @@
+// Runs, and the complete grids that the new lab accepts.
+
+pub table Axis | field: Str {
+  device       | "devices"
+  system       | "systems"
+  language     | "languages"
+  orientation  | "orientations"
+}
+
+pub data Run { device: Text, system: Text, language: Text, orientation: Text }
+
+// Every listed value runs with every other.
+pub data Grid {
+  devices: Set<Text>,
+  systems: Set<Text>,
+  languages: Set<Text>,
+  orientations: Set<Text>,
+}
+
+pub fn Grid.has(self, run: Run) -> Bool {
+  @devices.has(run.device)
+    and @systems.has(run.system)
+    and @languages.has(run.language)
+    and @orientations.has(run.orientation)
+}
+
+pub fn Grid.runs(self) -> Set<Run> {
+  claim every run: Run { result.has(run) == @has(run) }
+
+  var runs = Set<Run>()
+  for device in @devices {
+    invariant every run: Run { runs.has(run) == (@has(run) and not _rest.has(run.device)) }
+
+    spec before_device = runs
+    for system in @systems {
+      invariant every run: Run {
+        runs.has(run)
+          == (before_device.has(run)
+            or (@has(run) and run.device == device and not _rest.has(run.system)))
+      }
+
+      spec before_system = runs
+      for language in @languages {
+        invariant every run: Run {
+          runs.has(run)
+            == (before_system.has(run)
+              or (@has(run)
+                and run.device == device
+                and run.system == system
+                and not _rest.has(run.language)))
+        }
+
+        spec before_language = runs
+        for orientation in @orientations {
+          invariant every run: Run {
+            runs.has(run)
+              == (before_language.has(run)
+                or (@has(run)
+                  and run.device == device
+                  and run.system == system
+                  and run.language == language
+                  and not _rest.has(run.orientation)))
+          }
+
+          runs.put(Run { device, system, language, orientation })
+        }
+      }
+    }
+  }
+
+  runs
+}

@@ -1,0 +1,53 @@
+// A matrix of the old plan, and the runs that it stands for.
+import ./grid { Grid, Run }
+
+// Matches a run that has one of the listed values on every axis that's given.
+pub data Pattern {
+  devices: Set<Text>? = none,
+  systems: Set<Text>? = none,
+  languages: Set<Text>? = none,
+  orientations: Set<Text>? = none,
+}
+
+fn allows(values: Set<Text>?, value: Text) -> Bool {
+  if values is some(listed) { listed.has(value) } else { true }
+}
+
+pub fn Pattern.matches(self, run: Run) -> Bool {
+  allows(@devices, run.device)
+    and allows(@systems, run.system)
+    and allows(@languages, run.language)
+    and allows(@orientations, run.orientation)
+}
+
+pub data Matrix { name: Text, base: Grid, additions: List<Grid>, exclusions: List<Pattern> }
+
+pub fn Matrix.excludes(self, run: Run) -> Bool {
+  @exclusions.any(exclusion => exclusion.matches(run))
+}
+
+pub spec fn Matrix.wants(self, run: Run) -> Bool {
+  (@base.has(run) or any addition in @additions { addition.has(run) })
+    and every exclusion in @exclusions { not exclusion.matches(run) }
+}
+
+fn Matrix.added_runs(self) -> Set<Run> {
+  claim every run: Run {
+    result.has(run) == any addition in @additions { addition.has(run) }
+  }
+
+  var runs = Set<Run>()
+  for addition in @additions { runs.add_all(addition.runs()) }
+  runs
+}
+
+pub fn Matrix.wanted_runs(self) -> Set<Run> {
+  claim every run: Run { result.has(run) == @wants(run) }
+
+  var runs = @base.runs().union(@added_runs())
+  runs.retain(run => not @excludes(run))
+  runs
+}
+
+// The runs that an addition asks for and an exclusion takes away again.
+pub fn Matrix.overruled_runs(self) -> Set<Run> { @added_runs().filter(run => @excludes(run)) }
