@@ -9,6 +9,15 @@ pub table Axis | field: Str {
 
 pub data Run { device: Text, system: Text, language: Text, orientation: Text }
 
+pub fn Run.value(self, axis: Axis) -> Str {
+  match axis {
+    :device => @device
+    :system => @system
+    :language => @language
+    :orientation => @orientation
+  }
+}
+
 // Every listed value runs with every other.
 pub data Grid {
   devices: Set<Text>,
@@ -22,6 +31,10 @@ pub fn Grid.has(self, run: Run) -> Bool {
     and @systems.has(run.system)
     and @languages.has(run.language)
     and @orientations.has(run.orientation)
+}
+
+pub fn Grid.size(self) -> Int {
+  @devices.size * @systems.size * @languages.size * @orientations.size
 }
 
 pub fn Grid.runs(self) -> Set<Run> {

@@ -2,6 +2,7 @@
 // by slashes, as in "a b / 14 / en de / portrait".
 import ./grid { Grid, Run }
 import ./matrix { Pattern }
+import ./phones { Lab, LabPhone, Number, Properties, Value }
 
 pub fn names(text: Str) -> Set<Text> { Set.of(text.words().map(word => "{word}")) }
 
@@ -29,4 +30,35 @@ pub fn pattern_of(text: Str) -> Pattern {
     languages: unless_empty(listed.languages),
     orientations: unless_empty(listed.orientations),
   }
+}
+
+// Reads properties such as "maker=acme screen=6.1 nfc=true".
+pub fn properties_of(text: Str) -> Properties {
+  var properties = Properties()
+  for word in text.words() {
+    (name, some(value)) = word.cut('=') else panic("a property has a value")
+    properties[name] = if Number.read(value) is some(number) {
+      Value.number(number)
+    } else if value is "true" | "false" {
+      Value.flag(value == "true")
+    } else {
+      Value.text(value)
+    }
+  }
+
+  properties
+}
+
+// Each phone is a name, its systems and its properties, as in "x / 13 14 / maker=acme".
+pub fn lab_of(listed: [Str]) -> Lab {
+  var lab = Lab { phones: Map() }
+  for text in listed {
+    [name, systems, properties] = text.split('/').list() else panic("a phone has three parts")
+    lab.phones[name.trim()] = LabPhone {
+      systems: names(systems),
+      properties: properties_of(properties),
+    }
+  }
+
+  lab
 }

@@ -1,0 +1,61 @@
+import ./helpers { grid_of, run_of }
+
+fn runs_of(grids: [Str]) -> Set<Run> { Set.of(grids.flat_map(text => grid_of(text).runs().keys())) }
+
+test "no runs need no grids" { expect cover(Set()).is_empty() }
+
+test "a complete grid stays whole" {
+  whole = grid_of("a b c / 13 14 / de en / landscape portrait")
+  expect cover(whole.runs()) == [whole]
+}
+
+test "a hole splits a grid, and the largest part comes first" {
+  grids = cover(runs_of(["a / 14 / de en / p", "b c / 13 14 / de en / p"]))
+  expect grids == [grid_of("b c / 13 14 / de en / p"), grid_of("a / 14 / de en / p")]
+}
+
+test "the best order of passes wins, whichever axis it starts on" {
+  // Each of these takes two grids in one order, and three in the other.
+  expect cover(runs_of(["a / 1 2 / en / p", "b / 2 3 / en / p"])).size == 2
+  expect cover(runs_of(["a b / 1 / en / p", "b c / 2 / en / p"])).size == 2
+  expect cover(runs_of(["a / 1 / de en / l", "a / 1 / en fr / p"])).size == 2
+  expect cover(runs_of(["a / 1 / de / l p", "a / 1 / en / p r"])).size == 2
+}
+
+test "the check rejects an overlap, a missing run and an extra one" {
+  runs = runs_of(["a b / 14 / en / p"])
+  a = grid_of("a / 14 / en / p")
+  expect is_exact_cover([a, grid_of("b / 14 / en / p")], runs)
+  expect not is_exact_cover([a, grid_of("a b / 14 / en / p")], runs)
+  expect not is_exact_cover([a], runs)
+  expect not is_exact_cover([grid_of("a b c / 14 / en / p")], runs)
+}
+
+type Few = Int where 0 <= it <= 2
+
+fn differing_axes(a: Grid, b: Grid) -> Int {
+  Int(a.devices != b.devices)
+    + Int(a.systems != b.systems)
+    + Int(a.languages != b.languages)
+    + Int(a.orientations != b.orientations)
+}
+
+test "any runs are covered exactly, by grids that can't be merged, whatever their order" (
+  picks: List<(Few, Few, Few, Few)>,
+  is_dense: Bool,
+) {
+  all = grid_of("0 1 2 / 0 1 2 / 0 1 2 / 0 1 2").runs()
+  picked = Set.of(picks.map(((a, b, c, d)) => run_of("{a} {b} {c} {d}")))
+  runs = if is_dense { all.difference(picked) } else { picked }
+  grids = cover(runs)
+  for run in all {
+    expect grids.count(grid => grid.has(run)) == Int(runs.has(run))
+  }
+
+  for at, grid in grids {
+    expect grid.size() > 0
+    for earlier in grids[..at] { expect differing_axes(earlier, grid) > 1 }
+  }
+
+  expect "{cover(Set.of(runs.keys().reversed()))}" == "{grids}"
+}
