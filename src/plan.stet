@@ -1,0 +1,138 @@
+// The old plan, and its conversion into grids that the new lab can run.
+import ./cover { times_run }
+import ./grid { Grid, Run }
+import ./matrix { Matrix }
+import ./phones { Lab, OldPhone, Rules }
+
+pub data Plan { phones: Map<Text, OldPhone>, rules: Rules, matrices: List<Matrix> }
+
+// Why a run was lost.
+pub type Loss = no_match | no_system | all_excluded
+
+// What became of a wanted run. `moved` holds the name of the substitute.
+pub type Outcome = kept | moved(Text) | lost(Loss)
+
+pub data Conversion { outcomes: Map<Run, Outcome>, grids: List<Grid> }
+
+pub fn on_device(run: Run, device: Text) -> Run { Run { ..run, device } }
+
+// The run that the lab performs for this wanted run, if there is one.
+pub fn Outcome.performed(self, wanted: Run) -> Run? {
+  match self {
+    :kept => wanted
+    :moved(device) => on_device(wanted, device)
+    :lost(_) => none
+  }
+}
+
+spec fn can_take(run: Run, device: Text, matrix: Matrix, lab: Lab) -> Bool {
+  lab.offers(device, run.system) and not matrix.excludes(on_device(run, device))
+}
+
+spec fn Plan.matches_essentials(self, lab: Lab, replaced: Text, device: Text) -> Bool {
+  @phones.get(replaced) is some(phone)
+    and lab.phones.get(device) is some(other)
+    and @rules.keeps_essentials(phone, other)
+}
+
+// Whether the lab's phone `device` may perform `run` in place of the run's own phone.
+spec fn Plan.may_substitute(self, matrix: Matrix, lab: Lab, run: Run, device: Text) -> Bool {
+  @matches_essentials(lab, run.device, device) and can_take(run, device, matrix, lab)
+}
+
+spec fn Plan.is_fair(self, matrix: Matrix, lab: Lab, run: Run, outcome: Outcome) -> Bool {
+  is_offered = lab.offers(run.device, run.system)
+  match outcome {
+    :kept => is_offered
+    :moved(device) => not is_offered and @may_substitute(matrix, lab, run, device)
+    :lost(_) => not is_offered
+      and every device: Text { not @may_substitute(matrix, lab, run, device) }
+  }
+}
+
+// `ranking` holds the phones that match the essential properties of the run's phone, best first.
+fn place(run: Run, ranking: [Text], matrix: Matrix, lab: Lab) -> Outcome {
+  claim (result is :kept) == lab.offers(run.device, run.system)
+  claim if result is :moved(device) { ranking.has(device) and can_take(run, device, matrix, lab) }
+  claim if result is :lost(_) {
+    every device in ranking { not can_take(run, device, matrix, lab) }
+  }
+
+  if lab.offers(run.device, run.system) { return :kept }
+
+  var loss: Loss = if ranking.is_empty() { :no_match } else { :no_system }
+  for device in ranking {
+    if not lab.offers(device, run.system) { continue }
+    if not matrix.excludes(on_device(run, device)) { return :moved(device) }
+    loss = :all_excluded
+  }
+
+  :lost(loss)
+}
+
+fn Plan.place_all(self, matrix: Matrix, lab: Lab) -> Map<Run, Outcome> {
+  claim every run: Run { result.has(run) == matrix.wants(run) }
+  claim every run, outcome in result { @is_fair(matrix, lab, run, outcome) }
+
+  var rankings = Map<Text, List<Text>>(), outcomes = Map<Run, Outcome>()
+  wanted = matrix.wanted_runs()
+  for run in wanted {
+    invariant every each: Run {
+      outcomes.has(each) == (wanted.has(each) and not _rest.has(each))
+    }
+
+    invariant every replaced, ranking in rankings {
+      every device: Text {
+        ranking.has(device) == @matches_essentials(lab, replaced, device)
+      }
+    }
+
+    invariant every placed, outcome in outcomes { @is_fair(matrix, lab, placed, outcome) }
+
+    if not rankings.has(run.device) {
+      phone = @phones.get(run.device) else panic("a plan describes every phone that it uses")
+      rankings[run.device] = @rules.ranked_substitutes(phone, lab)
+    }
+
+    outcomes[run] = place(run, rankings[run.device], matrix, lab)
+  }
+
+  outcomes
+}
+
+fn performed_runs(outcomes: Map<Run, Outcome>) -> Set<Run> {
+  claim every run: Run {
+    result.has(run) == any wanted, outcome in outcomes { outcome.performed(wanted) == run }
+  }
+
+  Set.of(outcomes.filter_map((wanted, outcome) => outcome.performed(wanted)))
+}
+
+pub fn Plan.convert(self, matrix: Matrix, lab: Lab) -> Conversion {
+  // Each wanted run has an outcome, and is kept, moved or lost only when it should be.
+  claim every run: Run { result.outcomes.has(run) == matrix.wants(run) }
+  claim every run, outcome in result.outcomes { @is_fair(matrix, lab, run, outcome) }
+
+  // The grids hold each kept or moved run exactly once, and nothing else.
+  claim every wanted, outcome in result.outcomes {
+    if outcome.performed(wanted) is some(run) { times_run(result.grids, run) == 1 }
+  }
+
+  claim every run: Run {
+    if times_run(result.grids, run) > 0 {
+      any wanted, outcome in result.outcomes { outcome.performed(wanted) == run }
+    }
+  }
+
+  // Whatever was substituted, the lab is never asked for an excluded run, or one that it can't do.
+  claim every run: Run {
+    if times_run(result.grids, run) > 0 {
+      lab.offers(run.device, run.system)
+        and every exclusion in matrix.exclusions { not exclusion.matches(run) }
+    }
+  }
+
+  outcomes = @place_all(matrix, lab)
+  grids = cover.cover(performed_runs(outcomes))
+  Conversion { outcomes, grids }
+}

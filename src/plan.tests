@@ -1,0 +1,61 @@
+import ./helpers { grid_of, lab_of, names, pattern_of, properties_of, run_of }
+
+// The old phones are a, with a screen of 5, and b, with a screen of 6. Both run Android.
+fn converted(base: Str, lab: [Str], exclusions: [Str] = []) -> Conversion {
+  matrix = Matrix {
+    name: "smoke",
+    base: grid_of(base),
+    additions: [],
+    exclusions: exclusions.map(text => pattern_of(text)),
+  }
+
+  plan = Plan {
+    phones: Map.of_pairs([
+      ("a", OldPhone { properties: properties_of("os=android screen=5") }),
+      ("b", OldPhone { properties: properties_of("os=android screen=6") }),
+    ]),
+    rules: Rules { essential: names("os"), prefer: [:nearest("screen")] },
+    matrices: [matrix],
+  }
+
+  plan.convert(matrix, lab_of(lab))
+}
+
+const near = "near / 13 / os=android screen=5.1"
+const far = "far / 13 14 / os=android screen=8"
+
+test "a phone that the lab has is kept, and is replaced only on the systems that it lacks" {
+  conversion = converted("a / 13 14 / en / p", [near, far, "a / 13 /"])
+  expect conversion.outcomes.values() == [:kept, :moved("far")]
+}
+
+test "each run moves to the best phone that has its system" {
+  expect converted("a / 13 14 / en / p", [far, near]).grids
+    == [grid_of("far / 14 / en / p"), grid_of("near / 13 / en / p")]
+}
+
+test "a run never moves onto an excluded one" {
+  conversion = converted("a / 13 / de en / p", [near, far], exclusions: ["near / / de /"])
+  expect conversion.outcomes.values() == [:moved("far"), :moved("near")]
+}
+
+test "a run that was excluded on the old phone doesn't come back on its substitute" {
+  expect converted("a / 13 / de en / p", [near], exclusions: ["a / / de /"]).grids
+    == [grid_of("near / 13 / en / p")]
+}
+
+test "two runs that end up the same are performed once" {
+  expect converted("a b / 13 / en / p", ["b / 13 / os=android"]).grids
+    == [grid_of("b / 13 / en / p")]
+}
+
+test "a run that no phone qualifies for is lost, with the reason" {
+  run = run_of("a 14 en p")
+  base = "a / 14 / en / p"
+  expect converted(base, []).outcomes[run] == :lost(:no_match)
+  expect converted(base, ["x / 14 / os=ios screen=5"]).outcomes[run] == :lost(:no_match)
+  expect converted(base, [near]).outcomes[run] == :lost(:no_system)
+  expect converted(base, [near, far], exclusions: ["far / / /"]).outcomes[run]
+    == :lost(:all_excluded)
+  expect converted(base, [near]).grids.is_empty()
+}
