@@ -26,6 +26,15 @@ pub data Grid {
   orientations: Set<Text>,
 }
 
+pub fn Grid.values(self, axis: Axis) -> read Set<Text> {
+  match axis {
+    :device => @devices
+    :system => @systems
+    :language => @languages
+    :orientation => @orientations
+  }
+}
+
 pub fn Grid.has(self, run: Run) -> Bool {
   @devices.has(run.device)
     and @systems.has(run.system)

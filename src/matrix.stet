@@ -1,5 +1,5 @@
 // A matrix of the old plan, and the runs that it stands for.
-import ./grid { Grid, Run }
+import ./grid { Axis, Grid, Run }
 
 // Matches a run that has one of the listed values on every axis that's given.
 pub data Pattern {
@@ -21,6 +21,13 @@ pub fn Pattern.matches(self, run: Run) -> Bool {
 }
 
 pub data Matrix { name: Text, base: Grid, additions: List<Grid>, exclusions: List<Pattern> }
+
+// The values that the matrix or one of its additions lists.
+pub fn Matrix.listed(self, axis: Axis) -> Set<Text> {
+  var values = copy @base.values(axis)
+  for addition in @additions { values.add_all(addition.values(axis)) }
+  values
+}
 
 pub fn Matrix.excludes(self, run: Run) -> Bool {
   @exclusions.any(exclusion => exclusion.matches(run))

@@ -1,16 +1,19 @@
 // Phones, and the rules that say which of the lab's can stand in for an old one.
+import json { Json }
 
 // Exact, so that 6.0 and 6.2 are equally near to 6.1.
 pub type Number = Decimal(6)
 
 pub type Value = text(Text) | number(Number) | flag(Bool)
+pub Value is Json { tag = :untagged }
+
 pub type Properties = Map<Text, Value>
 
 // `essential` adds to the properties that are essential for every phone.
 pub data OldPhone { properties: Properties, essential: Set<Text> = Set() }
 
 pub data LabPhone { systems: Set<Text>, properties: Properties = Map() }
-pub data Lab { phones: Map<Text, LabPhone> }
+pub data Lab is Json { phones: Map<Text, LabPhone> }
 
 // Each case holds the name of a property.
 pub type Preference = same(Text) | nearest(Text)

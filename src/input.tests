@@ -1,0 +1,92 @@
+import ./helpers { grid_of, lab_of, names, pattern_of, properties_of }
+
+const sample = `
+  {
+    "phones": {
+      "a": {"properties": {"os": "android", "screen": 6.10, "nfc": true}, "essential": ["nfc"]},
+      "b": {"properties": {"os": "android"}}
+    },
+    "rules": {"essential": ["os"], "prefer": [{"nearest": "screen"}, {"same": "nfc"}]},
+    "matrices": [{
+      "name": "smoke",
+      "devices": ["a"], "systems": ["13", "14"], "languages": ["en"], "orientations": ["p"],
+      "exclude": [{"systems": ["13"]}],
+      "add": [{"devices": ["b"], "orientations": ["l"]}]
+    }]
+  }
+  `
+
+test "a plan is read, and an addition takes the axes that it leaves out from its matrix" {
+  plan = read_plan(sample)
+  expect plan.phones["a"] == OldPhone {
+    properties: properties_of("os=android screen=6.1 nfc=true"),
+    essential: names("nfc"),
+  }
+
+  expect plan.rules == Rules { essential: names("os"), prefer: [:nearest("screen"), :same("nfc")] }
+  expect plan.matrices == [
+    Matrix {
+      name: "smoke",
+      base: grid_of("a / 13 14 / en / p"),
+      additions: [grid_of("b / 13 14 / en / l")],
+      exclusions: [pattern_of("/ 13 / /")],
+    },
+  ]
+}
+
+// Why the sample is refused once `from` is replaced by `to`.
+fn refusal(from: Str, to: Str) -> Text {
+  _ = read_plan(sample.replace(from, to)) catch e { return e.reason }
+  "accepted"
+}
+
+test "a malformed plan is refused, with the place" {
+  expect refusal(`"exclude"`, `"excludes"`)
+    == "matrices[0].excludes: line 10: excludes isn't allowed here. Did you mean exclude?"
+  expect refusal(`["en"]`, `["en", "en"]`) == "matrices[0].languages[1]: appears twice"
+  expect refusal(`["en"]`, `["en",]`) == "must be JSON, but has a syntax error at line 9, column 67"
+  expect refusal(`["13"]`, `[]`)
+    == "matrices[0].exclude[0].systems: needs at least one value, and no blank ones"
+  expect refusal(`["13"]`, `[13]`) == "matrices[0].exclude[0].systems[0]: must be a string"
+  expect refusal(`["13"]`, `[" "]`)
+    == "matrices[0].exclude[0].systems: needs at least one value, and no blank ones"
+  expect refusal(`{"systems": ["13"]}`, `{}`)
+    == "matrices[0].exclude[0]: needs devices, systems, languages or orientations"
+  expect refusal(`"b": {`, `"a": {`) == "phones.a: appears twice"
+  expect refusal(`6.10`, `6.1234567`)
+    == "phones.a.properties.screen: must have at most 6 digits after the point"
+}
+
+test "a plan that contradicts itself is refused" {
+  expect refusal(`["b"]`, `["c"]`) == "matrix smoke uses c, which isn't among the phones"
+  expect refusal(`["os"]`, `["nfc"]`) == "b doesn't state its nfc, which is essential"
+  expect refusal(`["nfc"]`, `["gps"]`) == "a doesn't state its gps, which is essential"
+  expect refusal(`6.10`, `"big"`) == "the screen of a has to be a number, to find the nearest"
+  expect refusal(`"same": "nfc"`, `"same": "nfk"`)
+    == "a rule prefers nfk, which no phone of the plan states"
+
+  twin = `{"name": "smoke", "devices": ["a"], "systems": ["1"], "languages": ["en"], "orientations": ["p"]}`
+  expect refusal(`"matrices": [`, `"matrices": [` + twin + ",") == "two matrices are named smoke"
+}
+
+test "a lab is read, and checked against the plan's rules" {
+  text = `{"phones": {"x": {"systems": ["13", "14"], "properties": {"screen": "big"}}}}`
+  expect read_lab(text, Rules {}) == lab_of(["x / 13 14 / screen=big"])
+  expect read_lab(text, Rules { prefer: [:nearest("screen")] }) fails Invalid {
+    reason: "the screen of x has to be a number, to find the nearest",
+  }
+
+  expect read_lab(text.replace(`"x"`, `""`), Rules {}) fails Invalid {
+    reason: "a phone's name can't be blank",
+  }
+}
+
+test "a damaged plan is refused, or else can be converted" (position: u16, new_byte: u8?) {
+  var bytes = copy sample.bytes
+  index = Int(position) % bytes.size
+  if new_byte is some(byte) { bytes[index] = byte } else { bytes.truncate(index) }
+  plan = read_plan(bytes.utf8_lossy()) catch _ { return }
+  for matrix in plan.matrices {
+    expect plan.convert(matrix, lab_of([])).outcomes.size == matrix.wanted_runs().size
+  }
+}
