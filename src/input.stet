@@ -103,7 +103,7 @@ fn check_numbers(name: Str, properties: Properties, rules: Rules) {
 fn check_properties(plan: Plan) {
   for name, phone in plan.phones {
     check_numbers(name, phone.properties, plan.rules)
-    for property in plan.rules.essential.union(phone.essential) {
+    for property in plan.rules.essential_for(phone) {
       if not phone.properties.has(property) {
         fail Invalid { reason: "{name} doesn't state its {property}, which is essential" }
       }

@@ -21,6 +21,8 @@ pub type Preference = same(Text) | nearest(Text)
 // A preference only breaks the ties that earlier ones leave.
 pub data Rules { essential: Set<Text> = Set(), prefer: List<Preference> = [] }
 
+pub fn Rules.essential_for(self, phone: OldPhone) -> Set<Text> { @essential.union(phone.essential) }
+
 pub fn Lab.offers(self, device: Text, system: Text) -> Bool {
   @phones.get(device) is some(phone) and phone.systems.has(system)
 }

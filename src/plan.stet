@@ -12,7 +12,9 @@ pub type Loss = no_match | no_system | all_excluded
 // What became of a wanted run. `moved` holds the name of the substitute.
 pub type Outcome = kept | moved(Text) | lost(Loss)
 
-pub data Conversion { outcomes: Map<Run, Outcome>, grids: List<Grid> }
+pub data Conversion { matrix: Matrix, outcomes: Map<Run, Outcome>, grids: List<Grid> }
+
+pub fn Conversion.lost_count(self) -> Int { @outcomes.count((_, outcome) => outcome is :lost(_)) }
 
 pub fn on_device(run: Run, device: Text) -> Run { Run { ..run, device } }
 
@@ -134,5 +136,5 @@ pub fn Plan.convert(self, matrix: Matrix, lab: Lab) -> Conversion {
 
   outcomes = @place_all(matrix, lab)
   grids = cover.cover(performed_runs(outcomes))
-  Conversion { outcomes, grids }
+  Conversion { matrix, outcomes, grids }
 }
