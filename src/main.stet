@@ -4,8 +4,10 @@ import io
 import system
 import ./input
 import ./output
+import ./report
 
-// Rewrites the test matrices in PLAN as complete grids that LAB can run.
+// Rewrites the test matrices in PLAN as complete grids that LAB can run. Substitutions and lost
+// coverage are reported on standard error, and the exit code is 1 if any run was lost.
 data Options {
   plan: cli.File,  // the old matrices, their phones and the rules for substitutes, in JSON
   lab: cli.File,   // the new lab's phones, in JSON
@@ -48,6 +50,8 @@ fn run(options: Options) -> Exit {
   write_plans(options, output.plans_json(conversions)) catch io.Error(e) {
     fail Failure { exit: :write_failed, message: "couldn't write the plans: {e.unquoted()}" }
   }
+
+  for conversion in conversions { io.print_error(report.report(conversion, plan)) }
 
   if conversions.any(conversion => conversion.lost_count() > 0) { :lost_runs } else { :complete }
 }

@@ -4,6 +4,7 @@ import server/scenarios { CommandResult, check_all_or_nothing, read_file, run_co
 const example_plan: Str = embed "../examples/plan.json"
 const example_lab: Str = embed "../examples/lab.json"
 const example_grids: Str = embed "../examples/grids.json"
+const example_report: Str = embed "../examples/report.txt"
 
 // With this lab, the example loses nothing.
 fn folding_lab() -> Text {
@@ -21,7 +22,8 @@ fn with_tool(scene: fn()) {
 
 test "the example's grids are printed, and its lost runs make the exit code 1" with scenarios {
   with_tool(() => {
-    expect run_command("plan lab") == CommandResult { exit_code: 1, stdout: example_grids }
+    expect run_command("plan lab")
+      == CommandResult { exit_code: 1, stdout: example_grids, stderr: example_report }
   })
 }
 

@@ -1,0 +1,124 @@
+// Tells people what a conversion changed: the substitutions, and the coverage that disappeared.
+import printf
+import ./cover
+import ./grid { Axis, Grid, Run }
+import ./plan { Conversion, Loss, Plan }
+
+// The runs of one old phone that moved to one substitute. A run is merged if the substitute was
+// already going to perform it, so that two wanted runs have become one.
+type Substitution { runs: Set<Run> = Set(), merged_count: Int = 0 }
+
+// Both maps' keys begin with the old phone.
+type Changes {
+  substitutions: Map<(Text, Text), Substitution> = Map(),
+  losses: Map<(Text, Loss), Set<Run>> = Map(),
+  wanted_by_device: Map<Text, Int> = Map(),
+}
+
+fn changes_in(conversion: Conversion) -> Changes {
+  var changes = Changes {}, moved_to = Set<Run>()
+  for run, outcome in conversion.outcomes {
+    changes.wanted_by_device.increment(run.device)
+    match outcome {
+      :kept => {}
+      :moved(device) => {
+        edit substitution =
+          changes.substitutions.get_or_insert((run.device, device), Substitution {})
+        substitution.runs.add(run)
+        target = plan.on_device(run, device)
+        if conversion.outcomes.get(target) is some(:kept) or not moved_to.add(target) {
+          substitution.merged_count += 1
+        }
+      }
+      :lost(loss) => changes.losses.get_or_insert((run.device, loss), Set()).add(run)
+    }
+  }
+
+  changes
+}
+
+fn runs_text(count: Int) -> Text { count.with_noun("run", "runs") }
+
+fn grid_text(grid: Grid) -> Text {
+  Axis.all.map(axis => grid.values(axis).keys().join(", ")).join(" / ")
+}
+
+fn grid_lines(runs: Set<Run>) -> List<Text> { cover.cover(runs).map(grid => grid_text(grid)) }
+
+fn indented(lines: [Text]) -> List<Text> { lines.map(line => "  {line}") }
+
+fn section(title: Str, lines: [Text]) -> List<Text> {
+  if lines.is_empty() { [] } else { ["{title}:"] + indented(lines) }
+}
+
+fn summary_line(conversion: Conversion) -> Text {
+  outcomes = conversion.outcomes
+  kept = outcomes.count((_, outcome) => outcome is :kept)
+  moved = outcomes.count((_, outcome) => outcome is :moved(_))
+  performed = conversion.grids.sum(grid => grid.size())
+  grids = conversion.grids.size.with_noun("grid", "grids")
+  before =
+    "{runs_text(outcomes.size)} wanted ({kept} kept, {moved} moved, {conversion.lost_count()} lost)"
+  "{conversion.matrix.name}: {before}, now {runs_text(performed)} in {grids}"
+}
+
+fn substitution_lines(changes: Changes) -> List<Text> {
+  var lines = List<Text>()
+  for (replaced, device), substitution in changes.substitutions {
+    moved = substitution.runs.size
+    wanted = changes.wanted_by_device[replaced]
+    var line = "{replaced} -> {device}: {moved} of {runs_text(wanted)}"
+    if substitution.merged_count > 0 {
+      line += ", {substitution.merged_count} merged with what {device} already runs"
+    }
+
+    lines.push(line)
+    if moved < wanted { lines.append(indented(grid_lines(substitution.runs))) }
+  }
+
+  lines
+}
+
+table explanation(loss: Loss) -> Str {
+  :no_match     => "no phone in the lab qualifies"
+  :no_system    => "no phone that qualifies has the system"
+  :all_excluded => "excluded on every phone that qualifies and has the system"
+}
+
+fn loss_lines(changes: Changes, old_plan: Plan) -> List<Text> {
+  var lines = List<Text>()
+  for (device, loss), runs in changes.losses {
+    var line = "{device}: {runs_text(runs.size)}, {explanation(loss)}"
+    essential = old_plan.rules.essential_for(old_plan.phones[device])
+    if not essential.is_empty() { line += " (essential: {essential.keys().join(", ")})" }
+    lines.push(line)
+    lines.append(indented(grid_lines(runs)))
+  }
+
+  lines
+}
+
+// The values that a wanted run has, and that no grid lists.
+fn vanished_lines(conversion: Conversion) -> List<Text> {
+  Axis.all.filter_map(axis => {
+    var values = Set<Text>()
+    for run, _ in conversion.outcomes { values.add(run.value(axis)) }
+    for grid in conversion.grids { values.remove_all(grid.values(axis)) }
+    if values.is_empty() { none } else { "{axis.field}: {values.keys().sorted().join(", ")}" }
+  })
+}
+
+pub fn report(conversion: Conversion, old_plan: Plan) -> Text {
+  changes = changes_in(conversion)
+  details = section("Substitutions", substitution_lines(changes))
+    + section("Lost runs", loss_lines(changes, old_plan))
+    + section("No longer tested at all", vanished_lines(conversion))
+    + section(
+      "Added, but also excluded, so left out",
+      grid_lines(conversion.matrix.overruled_runs()),
+    )
+
+  // Names come from the files, and mustn't add a line or steer the terminal.
+  lines = [summary_line(conversion)] + indented(details)
+  lines.map(line => printf.replace_control_chars(line)).join("\n")
+}

@@ -1,0 +1,64 @@
+import ./helpers { grid_of, lab_of, pattern_of }
+import ./matrix { Matrix }
+import ./phones { OldPhone, Rules }
+
+// Phone a is wanted on two systems and in two languages, and any phone may stand in for it.
+fn report_lines(
+  lab: [Str],
+  exclusions: [Str] = [],
+  additions: [Str] = [],
+  name: Str = "m",
+) -> List<Text> {
+  matrix = Matrix {
+    name,
+    base: grid_of("a / 13 14 / de en / p"),
+    additions: additions.map(text => grid_of(text)),
+    exclusions: exclusions.map(text => pattern_of(text)),
+  }
+
+  old_plan = Plan {
+    phones: Map.of_pairs([("a", OldPhone { properties: Map() })]),
+    rules: Rules {},
+    matrices: [matrix],
+  }
+
+  report(old_plan.convert(matrix, lab_of(lab)), old_plan).lines().map(line => "{line}")
+}
+
+test "a matrix that needs no change takes one line" {
+  expect report_lines(["a / 13 14 /"])
+    == ["m: 4 runs wanted (4 kept, 0 moved, 0 lost), now 4 runs in 1 grid"]
+}
+
+test "lost runs are listed by their reason, with the values that are no longer tested" {
+  expect report_lines(["x / 14 /"], exclusions: ["x / / de /"]) == [
+    "m: 4 runs wanted (0 kept, 1 moved, 3 lost), now 1 run in 1 grid",
+    "  Substitutions:",
+    "    a -> x: 1 of 4 runs",
+    "      a / 14 / en / p",
+    "  Lost runs:",
+    "    a: 2 runs, no phone that qualifies has the system",
+    "      a / 13 / de, en / p",
+    "    a: 1 run, excluded on every phone that qualifies and has the system",
+    "      a / 14 / de / p",
+    "  No longer tested at all:",
+    "    devices: a",
+    "    systems: 13",
+    "    languages: de",
+  ]
+}
+
+test "an addition that an exclusion overrules is listed" {
+  expect report_lines(["a / 13 14 /"], exclusions: ["/ 13 / / l"], additions: [
+    "a / 13 14 / en / l",
+  ])
+    == [
+      "m: 5 runs wanted (5 kept, 0 moved, 0 lost), now 5 runs in 2 grids",
+      "  Added, but also excluded, so left out:",
+      "    a / 13 / en / l",
+    ]
+}
+
+test "a name can't add a line to the report" {
+  expect report_lines(["a / 13 14 /"], name: "m\n  Lost runs:").size == 1
+}
