@@ -51,7 +51,7 @@ fn run(options: Options) -> Exit {
     fail Failure { exit: :write_failed, message: "couldn't write the plans: {e.unquoted()}" }
   }
 
-  for conversion in conversions { io.print_error(report.report(conversion, plan)) }
+  for conversion in conversions { io.print_error(report.report(conversion, plan, lab)) }
 
   if conversions.any(conversion => conversion.lost_count() > 0) { :lost_runs } else { :complete }
 }

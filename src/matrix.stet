@@ -9,6 +9,15 @@ pub data Pattern {
   orientations: Set<Text>? = none,
 }
 
+pub fn Pattern.values(self, axis: Axis) -> read Set<Text>? {
+  match axis {
+    :device => @devices
+    :system => @systems
+    :language => @languages
+    :orientation => @orientations
+  }
+}
+
 fn allows(values: Set<Text>?, value: Text) -> Bool {
   if values is some(listed) { listed.has(value) } else { true }
 }

@@ -2,6 +2,8 @@
 import printf
 import ./cover
 import ./grid { Axis, Grid, Run }
+import ./matrix { Matrix }
+import ./phones { Lab }
 import ./plan { Conversion, Loss, Plan }
 
 // The runs of one old phone that moved to one substitute. A run is merged if the substitute was
@@ -98,17 +100,35 @@ fn loss_lines(changes: Changes, old_plan: Plan) -> List<Text> {
   lines
 }
 
+fn values_line(axis: Axis, values: Set<Text>) -> Text? {
+  if values.is_empty() { none } else { "{axis.field}: {values.keys().sorted().join(", ")}" }
+}
+
 // The values that a wanted run has, and that no grid lists.
 fn vanished_lines(conversion: Conversion) -> List<Text> {
   Axis.all.filter_map(axis => {
     var values = Set<Text>()
     for run, _ in conversion.outcomes { values.add(run.value(axis)) }
     for grid in conversion.grids { values.remove_all(grid.values(axis)) }
-    if values.is_empty() { none } else { "{axis.field}: {values.keys().sorted().join(", ")}" }
+    values_line(axis, values)
   })
 }
 
-pub fn report(conversion: Conversion, old_plan: Plan) -> Text {
+// A misspelled value in an exclusion would let its runs through, so unknown ones are pointed out.
+fn unknown_value_lines(matrix: Matrix, lab: Lab) -> List<Text> {
+  Axis.all.filter_map(axis => {
+    var unknown = Set<Text>()
+    for exclusion in matrix.exclusions {
+      if exclusion.values(axis) is some(values) { unknown.add_all(values) }
+    }
+
+    unknown.remove_all(matrix.listed(axis))
+    if axis is :device { unknown.retain(device => not lab.phones.has(device)) }
+    values_line(axis, unknown)
+  })
+}
+
+pub fn report(conversion: Conversion, old_plan: Plan, lab: Lab) -> Text {
   changes = changes_in(conversion)
   details = section("Substitutions", substitution_lines(changes))
     + section("Lost runs", loss_lines(changes, old_plan))
@@ -116,6 +136,10 @@ pub fn report(conversion: Conversion, old_plan: Plan) -> Text {
     + section(
       "Added, but also excluded, so left out",
       grid_lines(conversion.matrix.overruled_runs()),
+    )
+    + section(
+      "Excluded, but never listed (misspelled?)",
+      unknown_value_lines(conversion.matrix, lab),
     )
 
   // Names come from the files, and mustn't add a line or steer the terminal.

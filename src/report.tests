@@ -22,7 +22,8 @@ fn report_lines(
     matrices: [matrix],
   }
 
-  report(old_plan.convert(matrix, lab_of(lab)), old_plan).lines().map(line => "{line}")
+  new_lab = lab_of(lab)
+  report(old_plan.convert(matrix, new_lab), old_plan, new_lab).lines().map(line => "{line}")
 }
 
 test "a matrix that needs no change takes one line" {
@@ -57,6 +58,11 @@ test "an addition that an exclusion overrules is listed" {
       "  Added, but also excluded, so left out:",
       "    a / 13 / en / l",
     ]
+}
+
+test "a value that only an exclusion names is pointed out, unless it's a phone of the lab" {
+  expect report_lines(["a / 13 14 /", "x / /"], exclusions: ["aa x / / /", "/ / dee / p"])[1..]
+    == ["  Excluded, but never listed (misspelled?):", "    devices: aa", "    languages: dee"]
 }
 
 test "a name can't add a line to the report" {
