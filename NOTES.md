@@ -17,3 +17,26 @@
 5. A run is reported as lost when no phone qualifies for it, and only then.
 6. A phone that the lab has is kept. Otherwise I get the qualifying phone that my rules rank first.
 7. My input files are never overwritten, and a refused plan writes nothing.
+
+## Other rules
+- Each matrix is converted by itself. Its exclusions don't apply to the others, and a run that two
+  matrices want is in both plans. A matrix with no runs left is written with no grids.
+- Only the phone is ever substituted. Every phone of the lab is taken to support every language and
+  orientation.
+- A phone in the lab with the same name is the same phone, whatever its properties say.
+- Names and text are compared exactly, so "14" isn't "14.0", and the text "8" isn't the number 8.
+- A property's number is exact. One with over six decimal places, or beyond about nine trillion, is
+  refused.
+- A lab phone that doesn't state an essential property doesn't qualify, and one that doesn't state a
+  preferred property ranks last by that rule. A rule is skipped for an old phone that doesn't state
+  its property.
+- Runs that become the same by substitution are performed once. They're reported as merged, and
+  don't count as lost. A worse phone isn't chosen to keep them apart.
+- Of the report's findings, only lost runs change the exit code.
+- A value that only an exclusion names is reported as a possible misspelling, and isn't refused,
+  since old plans often exclude things that are long gone.
+- These are refused: an unknown field, a name that's repeated in a list, an empty list or a blank
+  name on an axis, an exclusion or addition with no axis, two matrices with one name, a phone that
+  the plan doesn't describe, an old phone that lacks an essential property, a preference for a
+  property that no old phone states, and a `nearest` property that isn't a number.
+- A plan's grids are listed largest first, and their values are sorted as text.
