@@ -1,13 +1,5 @@
 # Notes
 
-## Open questions
-- **Does a special addition override an exclusion?** Here it doesn't, since the spec promises "no
-  excluded one". Some CI systems let the addition win, so the report lists every added run that an
-  exclusion removes. To keep such a run, narrow the exclusion.
-- **Does "greedily" mean taking the largest grid first?** Here it means merging everything that can
-  be merged along one axis, and then along the next. On random matrices, taking a largest grid
-  first left scraps, and made lists 20 to 75% longer.
-
 ## Rules that must always hold
 1. Every run that I want is in the new grids exactly once, on its own phone or its substitute,
    unless it's reported as lost.
@@ -19,6 +11,10 @@
 7. My input files are never overwritten, and a refused plan writes nothing.
 
 ## Other rules
+- An exclusion wins over a special addition, and the report lists every added run that an exclusion
+  removes. To keep such a run, narrow the exclusion.
+- "Greedily" means merging everything that can be merged along one axis, and then along the next, in
+  the order of axes that leaves the fewest grids. It doesn't mean taking the largest grid first.
 - Each matrix is converted by itself. Its exclusions don't apply to the others, and a run that two
   matrices want is in both plans. A matrix with no runs left is written with no grids.
 - Only the phone is ever substituted. Every phone of the lab is taken to support every language and
@@ -27,9 +23,10 @@
 - Names and text are compared exactly, so "14" isn't "14.0", and the text "8" isn't the number 8.
 - A property's number is exact. One with over six decimal places, or beyond about nine trillion, is
   refused.
-- A lab phone that doesn't state an essential property doesn't qualify, and one that doesn't state a
-  preferred property ranks last by that rule. A rule is skipped for an old phone that doesn't state
-  its property.
+- A lab phone that doesn't state an essential property doesn't qualify. One that doesn't state a
+  `same` property ties, by that rule, with one that states another value. One that doesn't state a
+  `nearest` property comes after every phone that does. A rule is skipped for an old phone that
+  doesn't state its property.
 - Runs that become the same by substitution are performed once. They're reported as merged, and
   don't count as lost. A worse phone isn't chosen to keep them apart.
 - Of the report's findings, only lost runs change the exit code.

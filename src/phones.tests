@@ -27,7 +27,18 @@ test "an exact tie keeps the lab's order" {
   expect ranking(rules, "screen=6.1", ["y / / screen=6.0", "x / / screen=6.2"]) == "y x"
 }
 
-test "a phone that doesn't state a preferred property comes last, even after the farthest number" {
+test "a phone that doesn't state a `same` property ties with one that states another value" {
+  rules = Rules { prefer: [:same("maker"), :nearest("screen")] }
+  phone = "maker=a screen=6"
+  expect ranking(rules, phone, ["x / /", "y / / maker=b", "z / / maker=a"]) == "z x y"
+  expect ranking(rules, phone, ["y / / maker=b", "x / /", "z / / maker=a"]) == "z y x"
+
+  // The next rule breaks the tie, either way.
+  expect ranking(rules, phone, ["x / / screen=8", "y / / maker=b screen=7"]) == "y x"
+  expect ranking(rules, phone, ["y / / maker=b screen=8", "x / / screen=7"]) == "x y"
+}
+
+test "a phone that doesn't state a `nearest` property comes last, even after the farthest number" {
   rules = Rules { prefer: [:nearest("n")] }
   lab = ["x / /", "y / / n=9223372036854", "z / / n=0"]
   expect ranking(rules, "n=-9223372036854", lab) == "z y x"
