@@ -4,6 +4,8 @@ import io
 import system
 import ./input
 import ./output
+import ./phones { Lab }
+import ./plan { Conversion, Plan }
 import ./report
 
 // Rewrites the test matrices in PLAN as complete grids that LAB can run. Substitutions and lost
@@ -42,7 +44,30 @@ fn write_plans(options: Options, text: Str) {
   io.save_or_print(options.out?.path(), add => add(text))
 }
 
+fn print_reports(conversions: [Conversion], plan: Plan, lab: Lab) {
+  claim every conversion in conversions {
+    any io.print_error(text) returned _ { text == report.report(conversion, plan, lab) }
+  }
+
+  for conversion in conversions { io.print_error(report.report(conversion, plan, lab)) }
+}
+
+spec fn loses_a_run(conversion: Conversion) -> Bool {
+  any _, outcome in conversion.outcomes { outcome is :lost(_) }
+}
+
 fn run(options: Options) -> Exit {
+  // Every matrix of the plan is reported, and a lost run in any of them sets the exit code.
+  claim if succeeds {
+    any input.read_plan(_) returned plan {
+      any print_reports(reported, _, _) returned _ {
+        reported.size == plan.matrices.size
+          and every at, matrix in plan.matrices { identical(reported[at].matrix, matrix) }
+          and result.code == Int(any conversion in reported { loses_a_run(conversion) })
+      }
+    }
+  }
+
   plan = load(options.plan.path(), text => input.read_plan(text))
   lab = load(options.lab.path(), text => input.read_lab(text, plan.rules))
   conversions = plan.matrices.map(matrix => plan.convert(matrix, lab))
@@ -51,7 +76,7 @@ fn run(options: Options) -> Exit {
     fail Failure { exit: :write_failed, message: "couldn't write the plans: {e.unquoted()}" }
   }
 
-  for conversion in conversions { io.print_error(report.report(conversion, plan, lab)) }
+  print_reports(conversions, plan, lab)
 
   if conversions.any(conversion => conversion.lost_count() > 0) { :lost_runs } else { :complete }
 }

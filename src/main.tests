@@ -49,6 +49,64 @@ test "a matrix that loses every run is still written, with no grids" with scenar
   })
 }
 
+// The lab has phone a, and nothing that can stand in for phone b.
+const picky_lab = `{"phones": {"a": {"systems": ["14"]}}}`
+
+// A plan with a matrix of one run for each of these phones. The matrices are named m0, m1 and so
+// on.
+fn plan_using(devices: [Str]) -> Text {
+  axes = `"systems": ["14"], "languages": ["en"], "orientations": ["p"]`
+  matrices = List.filled_by(
+    devices.size,
+    at => "\{\"name\": \"m{at}\", \"devices\": [\"{devices[at]}\"], {axes}}",
+  )
+
+  phones = `"a": {"properties": {}}, "b": {"properties": {"folds": true}, "essential": ["folds"]}`
+  "\{\"phones\": \{{phones}}, \"matrices\": [{matrices.join(", ")}]}"
+}
+
+const kept_report = """
+  1 run wanted (1 kept, 0 moved, 0 lost), now 1 run in 1 grid
+  """
+
+const lost_report = """
+  1 run wanted (0 kept, 0 moved, 1 lost), now 0 runs in 0 grids
+    Lost runs:
+      b: 1 run, no phone in the lab qualifies (essential: folds)
+        b / 14 / en / p
+    No longer tested at all:
+      devices: b
+      systems: 14
+      languages: en
+      orientations: p
+  """
+
+test "every matrix is reported, and a lost run in any of them makes the exit code 1"
+    with scenarios {
+  with_tool(() => {
+    devices: [Str] = [each("a", "b"), each("a", "b"), each("a", "b")]
+    write_file("plan", plan_using(devices))
+    write_file("lab", picky_lab)
+    done = run_command("plan lab")
+
+    var expected = ""
+    for at, device in devices {
+      expected += "m{at}: {if device == "a" { kept_report } else { lost_report }}\n"
+      expect done.stdout.contains("\"m{at}\", \"grids\": [{if device == "a" { "\n" } else { "]" }}")
+    }
+
+    expect done.stderr == expected
+    expect done.exit_code == Int(devices.has("b"))
+  })
+}
+
+test "a plan with no matrices loses nothing" with scenarios {
+  with_tool(() => {
+    write_file("plan", plan_using([]))
+    expect run_command("plan lab") == CommandResult { exit_code: 0, stdout: "\{\"plans\": []}\n" }
+  })
+}
+
 fn refused(message: Str) -> CommandResult {
   CommandResult { exit_code: 2, stderr: "regrid: {message}\n" }
 }
