@@ -25,6 +25,10 @@ table Exit     | code: u8 {
   write_failed | 3
 }
 
+// Only `write_plans` changes files, and only after both inputs have been accepted.
+claim never uses files except [files.read, write_plans]
+claim before write_plans(_, _) { input.read_plan returned _ and input.read_lab returned _ }
+
 data Failure { exit: Exit, message: Text }
 
 fn load<T: Owned>(file: Path, parse: fn(Str) -> T fails input.Invalid) -> T {
@@ -35,6 +39,16 @@ fn load<T: Owned>(file: Path, parse: fn(Str) -> T fails input.Invalid) -> T {
 }
 
 fn write_plans(options: Options, text: Str) {
+  // It writes only the file that --out names, and only once that's known to be neither input.
+  claim never uses files except [files.read, io.save_or_print]
+  claim before io.save_or_print(target, _) {
+    target == options.out?.path()
+      and if target is some(file) {
+        io.is_same_file(file, options.plan.path()) returned false
+          and io.is_same_file(file, options.lab.path()) returned false
+      }
+  }
+
   if options.out is some(out)
       and (io.is_same_file(out.path(), options.plan.path())
         or io.is_same_file(out.path(), options.lab.path())) {

@@ -121,6 +121,16 @@ test "bad input is refused, and nothing is written" with scenarios {
   })
 }
 
+test "a refused plan leaves an earlier result as it was" with scenarios {
+  with_tool(() => {
+    write_file("new", "an earlier result")
+    write_file("plan", plan_using(["a", "c"]))
+    expect run_command("plan lab -o new")
+      == refused("plan: matrix m1 uses c, which isn't among the phones")
+    expect read_file("new") == "an earlier result"
+  })
+}
+
 test "an input is never overwritten" with scenarios {
   with_tool(() => {
     out = each("plan", "lab", "./plan")

@@ -37,6 +37,8 @@ cp plan.json original.json
 ln -s plan.json link.json
 expect_exit 2 "$PROGRAM" plan.json lab.json --out link.json
 cmp original.json plan.json
+ln lab.json hard-link.json
+expect_exit 2 "$PROGRAM" plan.json lab.json --out hard-link.json
 
 if [ -w /dev/full ]; then
   expect_exit 3 sh -c '"$PROGRAM" plan.json lab.json > /dev/full'
