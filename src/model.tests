@@ -1,190 +1,130 @@
 // Compares the way from the input's JSON to the output's with a slow model of the spec. The model
 // works on small numbers, and shares no code with the program.
 import json { Json }
-import random
 import ./input
 import ./output
+import ./worlds { Lists, Matrix, Phone, Point, Rule, World, fields, some_world }
 
-// A device, a system, a language and an orientation.
-type Point = [Int; 4]
-
-// Phones 0 to 2 are in the plan. The lab has some of 0 to 5.
-const plan_sizes = [3, 2, 3, 2]
-const all_sizes = [6, 2, 3, 2]
-const fields = ["devices", "systems", "languages", "orientations"]
-
-// The values on each axis. An empty list is an axis that's left out.
-type Lists = List<List<Int>>
-
-type Phone {
-  id: Int,
-  os: Int,
-  nfc: Int,
-  maker: Int,
-  screen: Int,
-  needs_nfc: Bool,
-  systems: List<Int>,
-}
-
-type World {
-  old_phones: List<Phone>,
-  lab: List<Phone>,
-  is_maker_first: Bool,
-  base: Lists,
-  additions: List<Lists>,
-  exclusions: List<Lists>,
-}
-
-fn some_below(edit rng: random.Rng, size: Int) -> List<Int> {
-  sure = rng.below(size)
-  List.filled_by(size, value => value).filter(value => value == sure or rng.below(2) == 0)
-}
-
-fn some_lists(edit rng: random.Rng, sizes: [Int], is_partial: Bool) -> Lists {
-  sure = rng.below(4)
-  List.filled_by(4, axis => {
-    if is_partial and axis != sure and rng.below(3) == 0 {
-      []
-    } else {
-      some_below(edit rng, sizes[axis])
+fn points_in(lists: Lists) -> List<Point> {
+  var points = List<Point>()
+  for device in lists[0] {
+    for system in lists[1] {
+      for language in lists[2] {
+        for orientation in lists[3] { points.push([device, system, language, orientation]) }
+      }
     }
-  })
-}
-
-fn some_phone(edit rng: random.Rng, id: Int) -> Phone {
-  Phone {
-    id,
-    os: rng.below(5) / 4,
-    nfc: rng.below(2),
-    maker: rng.below(2),
-    screen: rng.below(4),
-    needs_nfc: rng.below(3) == 0,
-    systems: some_below(edit rng, 2),
   }
+
+  points
 }
 
-fn some_world(edit rng: random.Rng) -> World {
-  var lab = some_below(edit rng, 6).map(id => some_phone(edit rng, id))
-  rng.shuffle(edit lab)
-  addition_count = rng.below(3)
-  exclusion_count = rng.below(4)
-  World {
-    old_phones: List.filled_by(3, id => some_phone(edit rng, id)),
-    lab,
-    is_maker_first: rng.below(2) == 0,
-    base: some_lists(edit rng, plan_sizes, false),
-    additions: List.filled_by(addition_count, _ => some_lists(edit rng, plan_sizes, true)),
-    exclusions: List.filled_by(exclusion_count, _ => some_lists(edit rng, all_sizes, true)),
-  }
-}
+fn on_phone(point: Point, id: Int) -> Point { [id, point[1], point[2], point[3]] }
 
-fn quoted(values: [Int]) -> Text { json.encode(values.map(value => "{value}")) }
-
-fn members(lists: Lists) -> Text {
-  given = [0, 1, 2, 3].filter(axis => not lists[axis].is_empty())
-  given.map(axis => "\"{fields[axis]}\": {quoted(lists[axis])}").join(", ")
-}
-
-fn objects(all: [Lists]) -> Text { all.map(lists => "\{{members(lists)}}").join(", ") }
-
-fn Phone.entry(self, more: Str) -> Text {
-  properties =
-    "\"os\": \"{@os}\", \"nfc\": {@nfc == 1}, \"maker\": {@maker}, \"screen\": 6.{@screen}"
-  "\"{@id}\": \{\"properties\": \{{properties}}, {more}}"
-}
-
-fn World.plan_json(self) -> Text {
-  phones = @old_phones.map(phone => {
-    phone.entry(if phone.needs_nfc { `"essential": ["nfc"]` } else { `"essential": []` })
-  })
-
-  prefer = [`{"same": "maker"}`, `{"nearest": "screen"}`]
-  first = Int(not @is_maker_first)
-  """
-    \{"phones": \{{phones.join(", ")}},
-    "rules": \{"essential": ["os"], "prefer": [{prefer[first]}, {prefer[1 - first]}]},
-    "matrices": [\{"name": "m", {members(@base)},
-      "add": [{objects(@additions)}], "exclude": [{objects(@exclusions)}]}]}
-    """
-}
-
-fn World.lab_json(self) -> Text {
-  phones = @lab.map(phone => phone.entry("\"systems\": {quoted(phone.systems)}"))
-  "\{\"phones\": \{{phones.join(", ")}}}"
-}
-
-fn World.is_excluded(self, point: Point) -> Bool {
-  @exclusions.any(
+fn is_excluded(matrix: Matrix, point: Point) -> Bool {
+  matrix.exclusions.any(
     lists => [0, 1, 2, 3].all(axis => lists[axis].is_empty() or lists[axis].has(point[axis]))
   )
 }
 
-fn World.is_wanted(self, point: Point) -> Bool {
-  is_listed = ([@base] + @additions).any(lists => [0, 1, 2, 3].all(axis => {
-    if lists[axis].is_empty() { @base[axis].has(point[axis]) } else { lists[axis].has(point[axis]) }
-  }))
-
-  is_listed and not @is_excluded(point)
+fn added_points(matrix: Matrix) -> List<Point> {
+  matrix.additions.flat_map(lists => points_in(List.filled_by(4, axis => {
+    if lists[axis].is_empty() { copy matrix.base[axis] } else { copy lists[axis] }
+  })))
 }
 
-// The phone that performs a wanted run, or none if it's lost.
-fn World.performer(self, point: Point) -> Int? {
-  able = @lab.filter(phone => phone.systems.has(point[1]))
-  if able.any(phone => phone.id == point[0]) { return point[0] }
+// In the order that the matrix lists them.
+fn wanted_points(matrix: Matrix) -> List<Point> {
+  var wanted = List<Point>()
+  for point in points_in(matrix.base) + added_points(matrix) {
+    if not is_excluded(matrix, point) { wanted.push_unique(point) }
+  }
 
-  replaced = @old_phones[point[0]]
-  qualified = able.filter(phone => {
-    phone.os == replaced.os
-      and (phone.nfc == replaced.nfc or not replaced.needs_nfc)
-      and not @is_excluded([phone.id, point[1], point[2], point[3]])
-  })
+  wanted
+}
 
-  best = try qualified.min_by(phone => {
-    maker = Int(phone.maker != replaced.maker)
-    screen = (phone.screen - replaced.screen).abs()
-    if @is_maker_first { 10 * maker + screen } else { 10 * screen + maker }
-  })
+// One digit, which is 0 for a perfect match and for a rule that's skipped.
+fn penalty(rule: Rule, replaced: Phone, other: Phone) -> Int {
+  match rule {
+    :same(property) => {
+      wanted = replaced.stated.get(property) else return 0
+      Int(other.stated.get(property) != wanted)
+    }
+    :nearest_screen => {
+      wanted = replaced.stated.get(:screen) else return 0
+      offered = other.stated.get(:screen) else return 9
+      (offered - wanted).abs()
+    }
+  }
+}
 
-  best.id
+type Fate = kept | moved(Int) | lost
+
+fn fate_of(world: World, matrix: Matrix, point: Point) -> Fate {
+  if world.lab.any(phone => phone.id == point[0] and phone.systems.has(point[1])) { return :kept }
+
+  replaced = world.old_phones[point[0]]
+  essential = world.essential + replaced.essential
+  alike = world.lab.filter(
+    phone => essential.all(property => phone.stated.get(property) == replaced.stated[property])
+  )
+
+  able = alike.filter(phone => phone.systems.has(point[1]))
+  allowed = able.filter(phone => not is_excluded(matrix, on_phone(point, phone.id)))
+  best = allowed.min_by(phone => {
+    world.prefer.map(rule => "{penalty(rule, replaced, phone)}").join("")
+  }) else return :lost
+
+  :moved(best.id)
+}
+
+// The runs that the lab performs, each once.
+fn performed_points(world: World, matrix: Matrix) -> List<Point> {
+  var performed = List<Point>()
+  for point in wanted_points(matrix) {
+    match fate_of(world, matrix, point) {
+      :kept => performed.push_unique(point)
+      :moved(id) => performed.push_unique(on_phone(point, id))
+      :lost => {}
+    }
+  }
+
+  performed
+}
+
+fn lost_points(world: World, matrix: Matrix) -> List<Point> {
+  wanted_points(matrix).filter(point => fate_of(world, matrix, point) is :lost)
+}
+
+// Each run is four digits.
+fn spelled(points: [Point]) -> List<Text> {
+  points.map(point => "{point[0]}{point[1]}{point[2]}{point[3]}").sorted()
 }
 
 data WrittenPlan { name: Text, grids: List<Map<Text, List<Text>>> }
 data Written is Json { plans: List<WrittenPlan> }
 
-// Every run in the output, as many times as it's there.
-fn written_runs(text: Str) -> List<Text> {
-  var runs = List<Text>()
-  for grid in json.decode_strict<Written>(text).plans[0].grids {
-    var partial: List<Text> = [""]
-    for field in fields {
-      partial = partial.flat_map(start => grid[field].map(value => start + value))
-    }
+fn numbers(values: [Text]) -> List<Int> {
+  values.map(value => value.to_int() else panic("every name in a world is a number"))
+}
 
-    runs.append(partial)
-  }
-
-  runs
+// Every run in the plan's grids, as many times as it's there.
+fn WrittenPlan.points(self) -> List<Point> {
+  @grids.flat_map(grid => points_in(fields.map(field => numbers(grid[field]))))
 }
 
 test "the written grids and the lost runs are the model's" (seed: u64) {
-  var rng = random.new(seed), performed = Set<Text>(), lost = List<Text>()
-  world = some_world(edit rng)
-  for index in 0..36 {
-    point = [index / 12, index / 6 % 2, index / 2 % 3, index % 2]
-    if not world.is_wanted(point) { continue }
-    rest = "{point[1]}{point[2]}{point[3]}"
-    if world.performer(point) is some(id) {
-      performed.add("{id}{rest}")
-    } else {
-      lost.push("{point[0]}{rest}")
-    }
-  }
-
+  world = some_world(seed)
   plan = input.read_plan(world.plan_json())
-  conversion = plan.convert(plan.matrices[0], input.read_lab(world.lab_json(), plan.rules))
-  expect written_runs(output.plans_json([conversion])).sorted() == performed.keys().sorted()
+  lab = input.read_lab(world.lab_json(), plan.rules)
+  conversions = plan.matrices.map(matrix => plan.convert(matrix, lab))
+  written = json.decode_strict<Written>(output.plans_json(conversions)).plans
+  expect written.map(each_plan => each_plan.name) == world.matrices.map(matrix => matrix.name)
 
-  reported = conversion.outcomes.filter((_, outcome) => outcome is :lost(_)).keys()
-  expect reported.map(run => run.device + run.system + run.language + run.orientation).sorted()
-    == lost
+  for at, matrix in world.matrices {
+    expect spelled(written[at].points()) == spelled(performed_points(world, matrix))
+
+    reported = conversions[at].outcomes.filter((_, outcome) => outcome is :lost(_)).keys()
+    expect reported.map(run => run.device + run.system + run.language + run.orientation).sorted()
+      == spelled(lost_points(world, matrix))
+  }
 }

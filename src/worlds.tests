@@ -1,0 +1,155 @@
+// Small random plans and labs, in numbers for the model and in JSON for the program.
+import json
+import random
+
+// A device, a system, a language and an orientation.
+pub type Point = [Int; 4]
+
+// Phones 0 to 2 are in the plan. The lab has some of 0 to 5.
+const plan_sizes = [3, 2, 3, 2]
+const all_sizes = [6, 2, 3, 2]
+pub const fields = ["devices", "systems", "languages", "orientations"]
+
+// The values on each axis. An empty list is an axis that's left out.
+pub type Lists = List<List<Int>>
+
+pub type Property = os | nfc | maker | screen
+
+// The makers are easy to mistake for each other. The screens are evenly spaced, so that two of them
+// are as far apart as their positions.
+table spellings(property: Property) -> List<Text> {
+  :os     => [`"android"`, `"ios"`]
+  :nfc    => ["true", "false"]
+  :maker  => ["8", `"8"`, `"8.0"`]
+  :screen => ["5.9", "6", "6.1", "6.2"]
+}
+
+// A stated value is a position in its property's spellings. Only the plan uses `essential`, and
+// only the lab uses `systems`.
+pub data Phone {
+  id: Int,
+  stated: Map<Property, Int>,
+  essential: List<Property>,
+  systems: List<Int>,
+}
+
+pub type Rule = same(Property) | nearest_screen
+
+pub data Matrix { name: Text, base: Lists, additions: List<Lists>, exclusions: List<Lists> }
+
+pub data World {
+  old_phones: List<Phone>,
+  lab: List<Phone>,
+  essential: List<Property>,
+  prefer: List<Rule>,
+  matrices: List<Matrix>,
+}
+
+// At least one number, in any order.
+fn some_below(edit rng: random.Rng, size: Int) -> List<Int> {
+  sure = rng.below(size)
+  var values =
+    List.filled_by(size, value => value).filter(value => value == sure or rng.below(2) == 0)
+  rng.shuffle(edit values)
+  values
+}
+
+fn some_lists(edit rng: random.Rng, sizes: [Int], is_partial: Bool) -> Lists {
+  sure = rng.below(4)
+  List.filled_by(4, axis => {
+    if is_partial and axis != sure and rng.below(3) == 0 {
+      []
+    } else {
+      some_below(edit rng, sizes[axis])
+    }
+  })
+}
+
+fn some_matrix(edit rng: random.Rng, name: Text) -> Matrix {
+  addition_count = rng.below(3)
+  exclusion_count = rng.below(4)
+  Matrix {
+    name,
+    base: some_lists(edit rng, plan_sizes, false),
+    additions: List.filled_by(addition_count, _ => some_lists(edit rng, plan_sizes, true)),
+    exclusions: List.filled_by(exclusion_count, _ => some_lists(edit rng, all_sizes, true)),
+  }
+}
+
+// It always states the `needed` properties, and may leave out any other.
+fn some_phone(edit rng: random.Rng, id: Int, needed: [Property]) -> Phone {
+  var stated = Map<Property, Int>(), essential = List<Property>()
+  for property in Property.all {
+    if not needed.has(property) and rng.below(4) == 0 { continue }
+
+    // Most phones have the same os, so that there are often several to choose from.
+    stated[property] = if property is :os {
+      rng.below(5) / 4
+    } else {
+      rng.below(spellings(property).size)
+    }
+
+    if rng.below(8) == 0 { essential.push(property) }
+  }
+
+  Phone { id, stated, essential, systems: some_below(edit rng, 2) }
+}
+
+pub fn some_world(seed: u64) -> World {
+  var rng = random.new(seed)
+  essential = [Property.os, :nfc].filter(property => rng.below(4) < 3 - 2 * Int(property))
+  old_phones = List.filled_by(3, id => some_phone(edit rng, id, essential))
+  lab = some_below(edit rng, 6).map(id => some_phone(edit rng, id, []))
+
+  // A plan is refused if it prefers a property that none of its phones states.
+  known = Property.all.filter(property => old_phones.any(phone => phone.stated.has(property)))
+  var prefer = known.map(property => Rule.same(property)).filter(_ => rng.below(2) == 0)
+  if known.has(:screen) and rng.below(4) > 0 { prefer.push(:nearest_screen) }
+  rng.shuffle(edit prefer)
+
+  matrix_count = 1 + rng.below(3)
+  matrices = List.filled_by(matrix_count, at => some_matrix(edit rng, "m{at}"))
+  World { old_phones, lab, essential, prefer, matrices }
+}
+
+fn quoted(values: [Int]) -> Text { json.encode(values.map(value => "{value}")) }
+
+fn names_json(properties: [Property]) -> Text {
+  json.encode(properties.map(property => "{property.name}"))
+}
+
+fn members(lists: Lists) -> Text {
+  given = [0, 1, 2, 3].filter(axis => not lists[axis].is_empty())
+  given.map(axis => "\"{fields[axis]}\": {quoted(lists[axis])}").join(", ")
+}
+
+fn objects(all: [Lists]) -> Text { all.map(lists => "\{{members(lists)}}").join(", ") }
+
+fn Phone.entry(self, more: Str) -> Text {
+  stated = @stated.map((property, value) => "\"{property.name}\": {spellings(property)[value]}")
+  "\"{@id}\": \{\"properties\": \{{stated.join(", ")}}, {more}}"
+}
+
+fn Matrix.json(self) -> Text {
+  exceptions = "\"add\": [{objects(@additions)}], \"exclude\": [{objects(@exclusions)}]"
+  "\{\"name\": \"{@name}\", {members(@base)}, {exceptions}}"
+}
+
+pub fn World.plan_json(self) -> Text {
+  phones = @old_phones.map(phone => phone.entry("\"essential\": {names_json(phone.essential)}"))
+  prefer = @prefer.map(rule => match rule {
+    :same(property) => "\{\"same\": \"{property.name}\"}"
+    :nearest_screen => "\{\"nearest\": \"screen\"}"
+  })
+
+  """
+    \{"phones": \{{phones.join(", ")}},
+    "rules": \{"essential": {names_json(@essential)}, "prefer": [{prefer.join(", ")}]},
+    "matrices": [{@matrices.map(matrix => matrix.json()).join(", ")}]}
+    """
+}
+
+pub fn World.lab_json(self) -> Text {
+  phones = @lab.map(phone => phone.entry("\"systems\": {quoted(phone.systems)}"))
+  "\{\"phones\": \{{phones.join(", ")}}}"
+}
