@@ -28,7 +28,8 @@
   `nearest` property comes after every phone that does. A rule is skipped for an old phone that
   doesn't state its property.
 - Runs that become the same by substitution are performed once. They're reported as merged, and
-  don't count as lost. A worse phone isn't chosen to keep them apart.
+  don't count as lost. A worse phone isn't chosen to keep them apart. If the substitute's own run
+  wasn't wanted, the first of them that the matrix lists isn't counted as merged.
 - Of the report's findings, only lost runs change the exit code.
 - A value that only an exclusion names is reported as a possible misspelling, and isn't refused,
   since old plans often exclude things that are long gone.

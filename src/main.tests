@@ -1,5 +1,7 @@
 // These tests run the real main on a simulated machine.
 import server/scenarios { CommandResult, check_all_or_nothing, read_file, run_command, write_file }
+import ./model
+import ./worlds
 
 const example_plan: Str = embed "../examples/plan.json"
 const example_lab: Str = embed "../examples/lab.json"
@@ -104,6 +106,15 @@ test "a plan with no matrices loses nothing" with scenarios {
   with_tool(() => {
     write_file("plan", plan_using([]))
     expect run_command("plan lab") == CommandResult { exit_code: 0, stdout: "\{\"plans\": []}\n" }
+  })
+}
+
+test "the command's grids, report and exit code are the model's" (seed: u64) with scenarios {
+  world = worlds.some_world(seed)
+  with_tool(() => {
+    write_file("plan", world.plan_json())
+    write_file("lab", world.lab_json())
+    model.expect_model_result(world, run_command("plan lab"))
   })
 }
 

@@ -1,8 +1,10 @@
-// Compares the way from the input's JSON to the output's with a slow model of the spec. The model
-// works on small numbers, and shares no code with the program.
+// Compares the grids, the report and the exit code with a slow model of the spec. The model works
+// on small numbers, and shares no code with the program.
 import json { Json }
+import server/scenarios { CommandResult }
 import ./input
 import ./output
+import ./report
 import ./worlds { Lists, Matrix, Phone, Point, Rule, World, fields, some_world }
 
 fn points_in(lists: Lists) -> List<Point> {
@@ -57,7 +59,7 @@ fn penalty(rule: Rule, replaced: Phone, other: Phone) -> Int {
   }
 }
 
-type Fate = kept | moved(Int) | lost
+type Fate = kept | moved(Int) | lost(Text)
 
 fn fate_of(world: World, matrix: Matrix, point: Point) -> Fate {
   if world.lab.any(phone => phone.id == point[0] and phone.systems.has(point[1])) { return :kept }
@@ -72,9 +74,12 @@ fn fate_of(world: World, matrix: Matrix, point: Point) -> Fate {
   allowed = able.filter(phone => not is_excluded(matrix, on_phone(point, phone.id)))
   best = allowed.min_by(phone => {
     world.prefer.map(rule => "{penalty(rule, replaced, phone)}").join("")
-  }) else return :lost
+  })
 
-  :moved(best.id)
+  if best is some(phone) { return :moved(phone.id) }
+  if alike.is_empty() { return :lost("no phone in the lab qualifies") }
+  if able.is_empty() { return :lost("no phone that qualifies has the system") }
+  :lost("excluded on every phone that qualifies and has the system")
 }
 
 // The runs that the lab performs, each once.
@@ -84,7 +89,7 @@ fn performed_points(world: World, matrix: Matrix) -> List<Point> {
     match fate_of(world, matrix, point) {
       :kept => performed.push_unique(point)
       :moved(id) => performed.push_unique(on_phone(point, id))
-      :lost => {}
+      :lost(_) => {}
     }
   }
 
@@ -92,7 +97,7 @@ fn performed_points(world: World, matrix: Matrix) -> List<Point> {
 }
 
 fn lost_points(world: World, matrix: Matrix) -> List<Point> {
-  wanted_points(matrix).filter(point => fate_of(world, matrix, point) is :lost)
+  wanted_points(matrix).filter(point => fate_of(world, matrix, point) is :lost(_))
 }
 
 // Each run is four digits.
@@ -112,19 +117,151 @@ fn WrittenPlan.points(self) -> List<Point> {
   @grids.flat_map(grid => points_in(fields.map(field => numbers(grid[field]))))
 }
 
-test "the written grids and the lost runs are the model's" (seed: u64) {
+fn runs(count: Int) -> Text {
+  if count == 1 { "1 run" } else { "{count} runs" }
+}
+
+// The report lists runs as grids. The model has one line for all of the runs under a heading.
+fn runs_line(points: [Point]) -> Text { "runs: {spelled(points).join(" ")}" }
+
+// The report's lines, without their indents, and with its grids expanded in that way.
+fn expanded(report_text: Str) -> List<Text> {
+  var lines = List<Text>(), listed = List<Point>()
+  for line in report_text.lines() {
+    axes = line.trim().split_text(" / ").list()
+    if axes.size == 4 {
+      listed.append(
+        points_in(axes.map(axis => numbers(axis.split_text(", ").map(value => "{value}"))))
+      )
+      continue
+    }
+
+    if not listed.is_empty() { lines.push(runs_line(listed)) }
+    listed.clear()
+    lines.push(line.trim())
+  }
+
+  if not listed.is_empty() { lines.push(runs_line(listed)) }
+  lines
+}
+
+// The wanted runs, by their phone and their fate.
+fn fates(world: World, matrix: Matrix) -> Map<(Int, Fate), List<Point>> {
+  wanted_points(matrix).group_by(point => (point[0], fate_of(world, matrix, point)))
+}
+
+// Whether the substitute `id` performs this run anyway: for itself, or for a phone listed earlier.
+fn is_merged(world: World, matrix: Matrix, point: Point, id: Int) -> Bool {
+  wanted = wanted_points(matrix)
+  target = on_phone(point, id)
+  first = wanted.first_where(other => {
+    on_phone(other, id) == target and fate_of(world, matrix, other) == :moved(id)
+  })
+
+  wanted.has(target) or first != point
+}
+
+fn substitution_lines(world: World, matrix: Matrix) -> List<Text> {
+  var lines = List<Text>()
+  for (replaced, fate), points in fates(world, matrix) {
+    :moved(id) = fate else continue
+    wanted = wanted_points(matrix).count(point => point[0] == replaced)
+    merged = points.count(point => is_merged(world, matrix, point, id))
+    merged_text = if merged == 0 { "" } else { ", {merged} merged with what {id} already runs" }
+    lines.push("{replaced} -> {id}: {points.size} of {runs(wanted)}{merged_text}")
+    if points.size != wanted { lines.push(runs_line(points)) }
+  }
+
+  lines
+}
+
+fn loss_lines(world: World, matrix: Matrix) -> List<Text> {
+  var lines = List<Text>()
+  for (device, fate), points in fates(world, matrix) {
+    :lost(reason) = fate else continue
+    essential = Set.of(world.essential + world.old_phones[device].essential)
+    names = essential.map(property => "{property.name}").join(", ")
+    essential_text = if names.is_empty() { "" } else { " (essential: {names})" }
+    lines.push("{device}: {runs(points.size)}, {reason}{essential_text}")
+    lines.push(runs_line(points))
+  }
+
+  lines
+}
+
+// A line for each axis that has a value for which `is_listed(axis, value)` is true.
+fn value_lines(is_listed: fn(Int, Int) -> Bool) -> List<Text> {
+  var lines = List<Text>()
+  for axis, field in fields {
+    values = [0, 1, 2, 3, 4, 5].filter(value => is_listed(axis, value))
+    if values.is_empty() { continue }
+    lines.push("{field}: {values.map(value => "{value}").join(", ")}")
+  }
+
+  lines
+}
+
+fn section(title: Text, lines: List<Text>) -> List<Text> {
+  if lines.is_empty() { [] } else { [title] + lines }
+}
+
+fn report_lines(world: World, matrix: Matrix, grid_count: Int) -> List<Text> {
+  wanted = wanted_points(matrix)
+  performed = performed_points(world, matrix)
+  kept = wanted.count(point => fate_of(world, matrix, point) is :kept)
+  lost = lost_points(world, matrix).size
+  counts = "{kept} kept, {wanted.size - kept - lost} moved, {lost} lost"
+  grids = if grid_count == 1 { "1 grid" } else { "{grid_count} grids" }
+  summary =
+    "{matrix.name}: {runs(wanted.size)} wanted ({counts}), now {runs(performed.size)} in {grids}"
+
+  vanished = value_lines((axis, value) => {
+    wanted.any(point => point[axis] == value) and performed.all(point => point[axis] != value)
+  })
+
+  overruled = Set.of(added_points(matrix).filter(point => is_excluded(matrix, point))).keys()
+  unknown = value_lines((axis, value) => {
+    matrix.exclusions.any(lists => lists[axis].has(value))
+      and not ([matrix.base] + matrix.additions).any(lists => lists[axis].has(value))
+      and not (axis == 0 and world.lab.any(phone => phone.id == value))
+  })
+
+  [summary]
+    + section("Substitutions:", substitution_lines(world, matrix))
+    + section("Lost runs:", loss_lines(world, matrix))
+    + section("No longer tested at all:", vanished)
+    + section(
+      "Added, but also excluded, so left out:",
+      if overruled.is_empty() { [] } else { [runs_line(overruled)] },
+    )
+    + section("Excluded, but never listed (misspelled?):", unknown)
+}
+
+fn expect_model_output(world: World, plans_json: Str, report_text: Str) {
+  written = json.decode_strict<Written>(plans_json).plans
+  expect written.map(each_plan => each_plan.name) == world.matrices.map(matrix => matrix.name)
+
+  var lines = List<Text>()
+  for at, matrix in world.matrices {
+    expect spelled(written[at].points()) == spelled(performed_points(world, matrix))
+    lines.append(report_lines(world, matrix, written[at].grids.size))
+  }
+
+  expect expanded(report_text) == lines
+}
+
+// main.tests calls this on what the whole command gives.
+pub fn expect_model_result(world: World, done: CommandResult) {
+  expect_model_output(world, done.stdout, done.stderr)
+  expect done.exit_code
+    == Int(world.matrices.any(matrix => not lost_points(world, matrix).is_empty()))
+}
+
+test "the written grids and the report are the model's" (seed: u64) {
   world = some_world(seed)
   plan = input.read_plan(world.plan_json())
   lab = input.read_lab(world.lab_json(), plan.rules)
   conversions = plan.matrices.map(matrix => plan.convert(matrix, lab))
-  written = json.decode_strict<Written>(output.plans_json(conversions)).plans
-  expect written.map(each_plan => each_plan.name) == world.matrices.map(matrix => matrix.name)
-
-  for at, matrix in world.matrices {
-    expect spelled(written[at].points()) == spelled(performed_points(world, matrix))
-
-    reported = conversions[at].outcomes.filter((_, outcome) => outcome is :lost(_)).keys()
-    expect reported.map(run => run.device + run.system + run.language + run.orientation).sorted()
-      == spelled(lost_points(world, matrix))
-  }
+  reports = conversions.map(conversion => report.report(conversion, plan, lab))
+  expect_model_output(world, output.plans_json(conversions), reports.join("\n"))
 }
