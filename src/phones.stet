@@ -1,4 +1,6 @@
 // Phones, and the rules that say which of the lab's can stand in for an old one.
+part proofs/phones
+
 import json { Json }
 
 // Exact, so that 6.0 and 6.2 are equally near to 6.1.
@@ -48,6 +50,57 @@ pub fn Rules.qualifies(self, phone: OldPhone, other: LabPhone) -> Bool {
     and phone.essential.all(property => agree_on(property, phone, other))
 }
 
+// The number in millionths, if the property is stated and is a number.
+spec fn number_in(properties: Properties, property: Text) -> Int? {
+  if properties.get(property) is some(:number(number)) { number.units } else { none }
+}
+
+// Whether this preference, taken alone, says that `one` is a better substitute than `other`.
+spec fn Preference.favors(self, phone: OldPhone, one: LabPhone, other: LabPhone) -> Bool {
+  match self {
+    :same(property) => phone.properties.get(property) is some(wanted)
+      and one.properties.get(property) == wanted
+      and other.properties.get(property) != wanted
+    :nearest(property) => {
+      wanted = number_in(phone.properties, property) else return false
+      offered = number_in(one.properties, property) else return false
+      rival = number_in(other.properties, property) else return true
+      (offered - wanted).abs() < (rival - wanted).abs()
+    }
+  }
+}
+
+// Whether the first preference that tells the two phones apart favors `one`.
+spec fn Rules.prefers(self, phone: OldPhone, one: LabPhone, other: LabPhone) -> Bool {
+  any at in 0..@prefer.size {
+    @prefer[at].favors(phone, one, other)
+      and every earlier in 0..at { not @prefer[earlier].favors(phone, other, one) }
+  }
+}
+
+spec fn Lab.lists_before(self, name: Text, rival: Text) -> Bool {
+  @phones.position(name) is some(at) and @phones.position(rival) is some(rival_at) and at < rival_at
+}
+
+// The preferences decide between two of the lab's phones, and if they don't, the lab's order does.
+pub spec fn Rules.ranks_before(self, phone: OldPhone, lab: Lab, name: Text, rival: Text) -> Bool {
+  one = lab.phones.get(name) else return false
+  other = lab.phones.get(rival) else return false
+  @prefers(phone, one, other) or (not @prefers(phone, other, one) and lab.lists_before(name, rival))
+}
+
+// Two phones never each rank before the other, so a claim that one ranks first leaves no choice.
+pub proof fn ranks_are_strict(rules: Rules, phone: OldPhone, lab: Lab, name: Text, rival: Text) {
+  claim not (rules.ranks_before(phone, lab, name, rival)
+    and rules.ranks_before(phone, lab, rival, name))
+}
+
+// Whatever the rules are, they never prefer another phone to one that's just like the old one.
+pub proof fn twin_is_unbeaten(rules: Rules, phone: OldPhone, twin: LabPhone, other: LabPhone) {
+  require twin.properties == phone.properties
+  claim not rules.prefers(phone, other, twin)
+}
+
 // How badly `other` meets the preference: whether it misses altogether, and if not, by how much.
 fn Preference.distance(self, phone: OldPhone, other: LabPhone) -> (Bool, i128) {
   match self {
@@ -61,13 +114,52 @@ fn Preference.distance(self, phone: OldPhone, other: LabPhone) -> (Bool, i128) {
   }
 }
 
+fn Rules.distances(self, phone: OldPhone, other: LabPhone) -> List<(Bool, i128)> {
+  @prefer.map(preference => preference.distance(phone, other))
+}
+
 // The names of the lab's phones that qualify, best first. Ties stay in the lab's order.
 pub fn Rules.ranked_substitutes(self, phone: OldPhone, lab: Lab) -> List<Text> {
   claim every name: Text {
     result.has(name) == (lab.phones.get(name) is some(other) and @keeps_essentials(phone, other))
   }
 
+  claim every later in 0..result.size {
+    every at in 0..later { @ranks_before(phone, lab, result[at], result[later]) }
+  }
+
   var names = lab.phones.keys().filter(name => @qualifies(phone, lab.phones[name]))
-  names.sort_by(name => @prefer.map(preference => preference.distance(phone, lab.phones[name])))
+  spec qualified = names
+  prove every later in 0..qualified.size {
+    every at in 0..later { lab.lists_before(qualified[at], qualified[later]) }
+  }
+
+  prove every one: LabPhone {
+    every other: LabPhone {
+      (@distances(phone, one) < @distances(phone, other)) == @prefers(phone, one, other)
+    }
+  } by {
+    distances_follow_rules(self, phone, one, other)
+  }
+
+  proof preferring_is_an_order(self, phone)
+  prove is_strict_weak_order(
+    qualified,
+    (a, b) => @distances(phone, lab.phones[a]) < @distances(phone, lab.phones[b]),
+  )
+  names.sort_by(name => @distances(phone, lab.phones[name]))
+  prove every later in 0..names.size {
+    every at in 0..later {
+      not (@distances(phone, lab.phones[names[later]]) < @distances(phone, lab.phones[names[at]]))
+    }
+  }
+
+  prove every later in 0..names.size {
+    every at in 0..later {
+      @distances(phone, lab.phones[names[at]]) < @distances(phone, lab.phones[names[later]])
+        or appears_before(qualified, names[at], names[later])
+    }
+  }
+
   names
 }

@@ -42,11 +42,23 @@ spec fn Plan.may_substitute(self, matrix: Matrix, lab: Lab, run: Run, device: Te
   @matches_essentials(lab, run.device, device) and can_take(run, device, matrix, lab)
 }
 
+spec fn Plan.ranks_before(self, lab: Lab, replaced: Text, device: Text, rival: Text) -> Bool {
+  @phones.get(replaced) is some(phone) and @rules.ranks_before(phone, lab, device, rival)
+}
+
+spec fn Plan.is_best_substitute(self, matrix: Matrix, lab: Lab, run: Run, device: Text) -> Bool {
+  @may_substitute(matrix, lab, run, device) and every rival: Text {
+    if rival != device and @may_substitute(matrix, lab, run, rival) {
+      @ranks_before(lab, run.device, device, rival)
+    }
+  }
+}
+
 spec fn Plan.is_fair(self, matrix: Matrix, lab: Lab, run: Run, outcome: Outcome) -> Bool {
   is_offered = lab.offers(run.device, run.system)
   match outcome {
     :kept => is_offered
-    :moved(device) => not is_offered and @may_substitute(matrix, lab, run, device)
+    :moved(device) => not is_offered and @is_best_substitute(matrix, lab, run, device)
     :lost(_) => not is_offered
       and every device: Text { not @may_substitute(matrix, lab, run, device) }
   }
@@ -55,7 +67,14 @@ spec fn Plan.is_fair(self, matrix: Matrix, lab: Lab, run: Run, outcome: Outcome)
 // `ranking` holds the phones that match the essential properties of the run's phone, best first.
 fn place(run: Run, ranking: [Text], matrix: Matrix, lab: Lab) -> Outcome {
   claim (result is :kept) == lab.offers(run.device, run.system)
-  claim if result is :moved(device) { ranking.has(device) and can_take(run, device, matrix, lab) }
+  claim if result is :moved(device) {
+    any at in 0..ranking.size {
+      ranking[at] == device
+        and can_take(run, device, matrix, lab)
+        and every earlier in 0..at { not can_take(run, ranking[earlier], matrix, lab) }
+    }
+  }
+
   claim if result is :lost(_) {
     every device in ranking { not can_take(run, device, matrix, lab) }
   }
@@ -86,6 +105,12 @@ fn Plan.place_all(self, matrix: Matrix, lab: Lab) -> Map<Run, Outcome> {
     invariant every replaced, ranking in rankings {
       every device: Text {
         ranking.has(device) == @matches_essentials(lab, replaced, device)
+      }
+    }
+
+    invariant every replaced, ranking in rankings {
+      every later in 0..ranking.size {
+        every at in 0..later { @ranks_before(lab, replaced, ranking[at], ranking[later]) }
       }
     }
 
