@@ -71,11 +71,14 @@ fn Draft.merged_along(self, axis: AxisNumber) -> Draft {
 
 // Makes the remaining passes in every order. Of the shortest results, it returns the first.
 fn Draft.finished(take self) -> Draft {
-  claim result.stands_for(old self)
+  claim result.stands_for(old self) and result.is_finished()
 
   var best: Draft? = none
   for axis in reverse 0..4 {
-    invariant if best is some(known) { known.stands_for(self) }
+    invariant if best is some(known) { known.stands_for(self) and known.is_finished() }
+    invariant if best is none {
+      every tried in axis..4 { @groups[tried] is not none }
+    }
 
     if @groups[axis] is not none { continue }
     candidate = @merged_along(axis).finished()
@@ -89,6 +92,8 @@ fn Draft.finished(take self) -> Draft {
 // The values that the runs have on one axis. They're sorted, so that the grids don't depend on the
 // order in which a plan lists things.
 fn names_along(runs: Set<Run>, axis: Axis) -> Set<Text> {
+  claim every run in runs { result.has(run.value(axis)) }
+
   var names = Set<Text>()
   for run in runs { names.add(run.value(axis)) }
   Set.of(names.keys().sorted())
@@ -100,6 +105,7 @@ fn number_of(run: Run, axis: Axis, names: [Set<Text>]) -> Int {
 
 fn block_of(run: Run, names: [Set<Text>]) -> Block {
   require names.size == 4
+  proved require is_named(run, names)
   claim result == point_of(run, names) and every number in result { number >= 0 }
 
   [
@@ -112,7 +118,8 @@ fn block_of(run: Run, names: [Set<Text>]) -> Block {
 
 fn first_draft(runs: Set<Run>, names: [Set<Text>]) -> Draft {
   require names.size == 4
-  claim result.is_disjoint()
+  proved require every run in runs { is_named(run, names) }
+  claim result.is_disjoint() and result.fits(names)
   claim every run: Run { result.has(point_of(run, names)) == runs.has(run) }
 
   var blocks = runs.map(run => block_of(run, names))
@@ -126,6 +133,7 @@ fn first_draft(runs: Set<Run>, names: [Set<Text>]) -> Draft {
 
 fn Draft.values(self, block: Block, axis: Axis, names: [Set<Text>]) -> Set<Text> {
   require names.size == 4
+  proved require @is_finished() and @fits(names) and @blocks.has(block)
   claim every name: Text {
     result.has(name)
       == spans(@groups[Int(axis)], block[Int(axis)], position_in(names[Int(axis)], name))
@@ -138,6 +146,7 @@ fn Draft.values(self, block: Block, axis: Axis, names: [Set<Text>]) -> Set<Text>
 
 fn Draft.grid(self, block: Block, names: [Set<Text>]) -> Grid {
   require names.size == 4
+  proved require @is_finished() and @fits(names) and @blocks.has(block)
   claim every run: Run { result.has(run) == @holds(block, point_of(run, names)) }
 
   Grid {
@@ -151,6 +160,9 @@ fn Draft.grid(self, block: Block, names: [Set<Text>]) -> Grid {
 // Returns the largest grid first.
 pub fn propose_grids(runs: Set<Run>) -> List<Grid> {
   claim every run: Run { result.count(grid => grid.has(run)) == Int(runs.has(run)) }
+
+  // It recurses four calls deep, and a grid's size only overflows if it has 2^63 runs.
+  claim never panics except ["deep recursion", grid.Grid.size]
 
   names = Axis.all.map(axis => names_along(runs, axis))
   draft = first_draft(runs, names).finished()

@@ -15,6 +15,10 @@ spec fn point_of(run: Run, names: [Set<Text>]) -> Block {
   ]
 }
 
+spec fn is_named(run: Run, names: [Set<Text>]) -> Bool {
+  names.size == 4 and every number in point_of(run, names) { number >= 0 }
+}
+
 spec fn group_has(groups: Groups, number: Int, value: Int) -> Bool {
   0 <= number < groups.size and groups.key_at(number).has(value)
 }
@@ -47,14 +51,39 @@ spec fn Draft.is_disjoint(self) -> Bool {
   every point: Block { @has_at_most_once(point) }
 }
 
-// It has the same points as the earlier draft, and no overlap unless that had one.
+spec fn Draft.is_finished(self) -> Bool {
+  every groups in @groups { groups is not none }
+}
+
+// Every block's number on this axis stands for values that are below the limit.
+spec fn Draft.is_within(self, axis: AxisNumber, limit: Int) -> Bool {
+  every block in @blocks {
+    if @groups[axis] is some(made) {
+      0 <= block[axis] < made.size
+        and every value in made.key_at(block[axis]) { 0 <= value < limit }
+    } else {
+      0 <= block[axis] < limit
+    }
+  }
+}
+
+spec fn Draft.fits(self, names: [Set<Text>]) -> Bool {
+  names.size == 4 and every axis in 0..4 { @is_within(axis, names[axis].size) }
+}
+
+// It has the same points as the earlier draft, with no new overlap and no new values.
 spec fn Draft.stands_for(self, earlier: Draft) -> Bool {
   (every point: Block { @has(point) == earlier.has(point) })
-    and if earlier.is_disjoint() { @is_disjoint() }
+    and (if earlier.is_disjoint() { @is_disjoint() })
+    and every axis in 0..4 {
+      every limit: Int {
+        if earlier.is_within(axis, limit) { @is_within(axis, limit) }
+      }
+    }
 }
 
 spec fn is_collected(blocks: [Block], axis: AxisNumber, found: Map<Block, List<Int>>) -> Bool {
-  (every rest, _ in found { rest[axis] == 0 }) and every block: Block {
+  (every rest, values in found { rest[axis] == 0 and values.size > 0 }) and every block: Block {
     blocks.has(block)
       == (found.get(with_number(block, axis, 0)) is some(values) and values.has(block[axis]))
   }
@@ -83,9 +112,13 @@ spec fn absorbs(merged: Block, block: Block, axis: AxisNumber, made: Groups) -> 
 }
 
 spec fn is_merge(before: [Block], axis: AxisNumber, after: [Block], made: Groups) -> Bool {
-  after.all_distinct(merged => with_number(merged, axis, 0)) and every block: Block {
-    before.has(block) == any merged in after { absorbs(merged, block, axis, made) }
-  }
+  after.all_distinct(merged => with_number(merged, axis, 0))
+    and (every merged in after {
+      0 <= merged[axis] < made.size and made.key_at(merged[axis]).size > 0
+    })
+    and every block: Block {
+      before.has(block) == any merged in after { absorbs(merged, block, axis, made) }
+    }
 }
 
 proof fn numbering_merges(
@@ -132,6 +165,29 @@ proof fn pass_keeps_point(before: Draft, axis: AxisNumber, after: Draft, point: 
   }
 }
 
+proof fn pass_stays_within(
+  before: Draft,
+  axis: AxisNumber,
+  after: Draft,
+  other: AxisNumber,
+  limit: Int,
+) {
+  require is_pass(before, axis, after)
+  claim if before.is_within(other, limit) { after.is_within(other, limit) }
+
+  if after.groups[axis] is some(made) {
+    prove every merged in after.blocks {
+      every value in made.key_at(merged[axis]) {
+        before.blocks.has(with_number(merged, axis, value))
+      }
+    }
+
+    prove every merged in after.blocks {
+      before.blocks.has(with_number(merged, axis, made.key_at(merged[axis])[0]))
+    }
+  }
+}
+
 proof fn pass_keeps_points(before: Draft, axis: AxisNumber, after: Draft) {
   require is_pass(before, axis, after)
   claim after.stands_for(before)
@@ -141,6 +197,14 @@ proof fn pass_keeps_points(before: Draft, axis: AxisNumber, after: Draft) {
       and if before.has_at_most_once(point) { after.has_at_most_once(point) }
   } by {
     pass_keeps_point(before, axis, after, point)
+  }
+
+  prove every other in 0..4 {
+    every limit: Int {
+      if before.is_within(other, limit) { after.is_within(other, limit) }
+    }
+  } by {
+    pass_stays_within(before, axis, after, other, limit)
   }
 }
 
