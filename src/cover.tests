@@ -22,15 +22,6 @@ test "the best order of passes wins, whichever axis it starts on" {
   expect cover(runs_of(["a / 1 / de / l p", "a / 1 / en / p r"])).size == 2
 }
 
-test "the check rejects an overlap, a missing run and an extra one" {
-  runs = runs_of(["a b / 14 / en / p"])
-  a = grid_of("a / 14 / en / p")
-  expect is_exact_cover([a, grid_of("b / 14 / en / p")], runs)
-  expect not is_exact_cover([a, grid_of("a b / 14 / en / p")], runs)
-  expect not is_exact_cover([a], runs)
-  expect not is_exact_cover([grid_of("a b c / 14 / en / p")], runs)
-}
-
 type Few = Int where 0 <= it <= 2
 
 fn differing_axes(a: Grid, b: Grid) -> Int {

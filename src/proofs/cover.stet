@@ -1,6 +1,6 @@
 // Why merging keeps every run exactly once. A point is a run in numbers, like a block that has had
 // no pass.
-part of merging
+part of cover
 
 spec fn position_in(names: Set<Text>, name: Text) -> Int { names.position(name) else -1 }
 
