@@ -4,7 +4,7 @@ import ./cover
 import ./grid { Axis, Grid, Run }
 import ./matrix { Matrix }
 import ./phones { Lab }
-import ./plan { Conversion, Loss, Plan }
+import ./plan { Conversion, Loss, Outcome, Plan }
 
 // The runs of one old phone that moved to one substitute. A run is merged if the substitute was
 // already going to perform it, so that two wanted runs have become one.
@@ -17,9 +17,96 @@ type Changes {
   wanted_by_device: Map<Text, Int> = Map(),
 }
 
+spec fn Changes.lists(self, phone: Text, outcome: Outcome, run: Run) -> Bool {
+  match outcome {
+    :kept => false
+    :moved(device) => @substitutions.get((phone, device)) is some(listed) and listed.runs.has(run)
+    :lost(loss) => @losses.get((phone, loss)) is some(runs) and runs.has(run)
+  }
+}
+
+spec fn Changes.merged_count(self, phone: Text, device: Text) -> Int {
+  if @substitutions.get((phone, device)) is some(listed) { listed.merged_count } else { 0 }
+}
+
+// Whether the run at this position is one of `phone`'s, and moved onto a run that `device` performs
+// anyway: for itself, or for an earlier run.
+spec fn is_merged(outcomes: Map<Run, Outcome>, at: Int, phone: Text, device: Text) -> Bool {
+  if at < 0 or at >= outcomes.size { return false }
+  run = outcomes.key_at(at)
+  target = plan.on_device(run, device)
+  run.device == phone
+    and outcomes.value_at(at) == :moved(device)
+    and (outcomes.get(target) == :kept or was_moved_to(outcomes, at, target))
+}
+
+// Whether one of the runs before position `end` moved onto `target`.
+spec fn was_moved_to(outcomes: Map<Run, Outcome>, end: Int, target: Run) -> Bool {
+  any at in 0..min(end, outcomes.size) {
+    outcomes.value_at(at) is :moved(device)
+      and plan.on_device(outcomes.key_at(at), device) == target
+  }
+}
+
 fn changes_in(conversion: Conversion) -> Changes {
+  spec outcomes = conversion.outcomes
+
+  // Each moved or lost run is listed under its own phone and outcome, and nothing else is.
+  claim every phone: Text {
+    every outcome: Outcome {
+      every run: Run {
+        result.lists(phone, outcome, run)
+          == (outcome is not :kept and run.device == phone and outcomes.get(run) == outcome)
+      }
+    }
+  }
+
+  claim every phone: Text {
+    (result.wanted_by_device.get(phone) else 0)
+      == outcomes.entry_list().count(entry => entry.key.device == phone)
+  }
+
+  claim every phone: Text {
+    every device: Text {
+      result.merged_count(phone, device)
+        == range_list(0, outcomes.size).count(at => is_merged(outcomes, at, phone, device))
+    }
+  }
+
   var changes = Changes {}, moved_to = Set<Run>()
   for run, outcome in conversion.outcomes {
+    spec done = outcomes.size - _rest.size()
+
+    invariant every phone: Text {
+      every fate: Outcome {
+        every seen: Run {
+          changes.lists(phone, fate, seen)
+            == (fate is not :kept
+              and seen.device == phone
+              and outcomes.get(seen) == fate
+              and not _rest.has(seen))
+        }
+      }
+    }
+
+    invariant every phone: Text {
+      (changes.wanted_by_device.get(phone) else 0)
+        == outcomes.entry_list()[..done].count(entry => entry.key.device == phone)
+    }
+
+    invariant every target: Run {
+      if outcomes.get(target) != :kept {
+        moved_to.has(target) == was_moved_to(outcomes, done, target)
+      }
+    }
+
+    invariant every phone: Text {
+      every device: Text {
+        changes.merged_count(phone, device)
+          == range_list(0, done).count(at => is_merged(outcomes, at, phone, device))
+      }
+    }
+
     changes.wanted_by_device.increment(run.device)
     match outcome {
       :kept => {}
@@ -104,14 +191,22 @@ fn values_line(axis: Axis, values: Set<Text>) -> Text? {
   if values.is_empty() { none } else { "{axis.field}: {values.keys().sorted().join(", ")}" }
 }
 
-// The values that a wanted run has, and that no grid lists.
+fn vanished_values(conversion: Conversion, axis: Axis) -> Set<Text> {
+  // They're the values that a wanted run has, and that no grid lists.
+  claim every value: Text {
+    result.has(value)
+      == ((any run, _ in conversion.outcomes { run.value(axis) == value })
+        and every grid in conversion.grids { not grid.values(axis).has(value) })
+  }
+
+  var values = Set<Text>()
+  for run, _ in conversion.outcomes { values.add(run.value(axis)) }
+  for grid in conversion.grids { values.remove_all(grid.values(axis)) }
+  values
+}
+
 fn vanished_lines(conversion: Conversion) -> List<Text> {
-  Axis.all.filter_map(axis => {
-    var values = Set<Text>()
-    for run, _ in conversion.outcomes { values.add(run.value(axis)) }
-    for grid in conversion.grids { values.remove_all(grid.values(axis)) }
-    values_line(axis, values)
-  })
+  Axis.all.filter_map(axis => values_line(axis, vanished_values(conversion, axis)))
 }
 
 // A misspelled value in an exclusion would let its runs through, so unknown ones are pointed out.
