@@ -54,12 +54,27 @@ spec fn Plan.is_best_substitute(self, matrix: Matrix, lab: Lab, run: Run, device
   }
 }
 
+// Whether the reason that the report gives for a lost run is true.
+spec fn Plan.explains(self, lab: Lab, run: Run, loss: Loss) -> Bool {
+  is_matched = any device: Text { @matches_essentials(lab, run.device, device) }
+  has_system = any device: Text {
+    @matches_essentials(lab, run.device, device) and lab.offers(device, run.system)
+  }
+
+  match loss {
+    :no_match => not is_matched
+    :no_system => is_matched and not has_system
+    :all_excluded => has_system
+  }
+}
+
 spec fn Plan.is_fair(self, matrix: Matrix, lab: Lab, run: Run, outcome: Outcome) -> Bool {
   is_offered = lab.offers(run.device, run.system)
   match outcome {
     :kept => is_offered
     :moved(device) => not is_offered and @is_best_substitute(matrix, lab, run, device)
-    :lost(_) => not is_offered
+    :lost(loss) => not is_offered
+      and @explains(lab, run, loss)
       and every device: Text { not @may_substitute(matrix, lab, run, device) }
   }
 }
@@ -75,8 +90,10 @@ fn place(run: Run, ranking: [Text], matrix: Matrix, lab: Lab) -> Outcome {
     }
   }
 
-  claim if result is :lost(_) {
-    every device in ranking { not can_take(run, device, matrix, lab) }
+  claim if result is :lost(loss) {
+    (every device in ranking { not can_take(run, device, matrix, lab) })
+      and (loss is :no_match) == ranking.is_empty()
+      and (loss is :all_excluded) == any device in ranking { lab.offers(device, run.system) }
   }
 
   if lab.offers(run.device, run.system) { return :kept }
@@ -121,7 +138,16 @@ fn Plan.place_all(self, matrix: Matrix, lab: Lab) -> Map<Run, Outcome> {
       rankings[run.device] = @rules.ranked_substitutes(phone, lab)
     }
 
-    outcomes[run] = place(run, rankings[run.device], matrix, lab)
+    ranking = rankings[run.device]
+    outcome = place(run, ranking, matrix, lab)
+    prove every device: Text {
+      ranking.has(device) == @matches_essentials(lab, run.device, device)
+    }
+
+    prove ranking.is_empty() or @matches_essentials(lab, run.device, ranking[0])
+    prove if outcome is :lost(loss) { @explains(lab, run, loss) }
+    prove @is_fair(matrix, lab, run, outcome)
+    outcomes[run] = outcome
   }
 
   outcomes
