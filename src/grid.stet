@@ -36,6 +36,8 @@ pub fn Grid.values(self, axis: Axis) -> read Set<Text> {
 }
 
 pub fn Grid.has(self, run: Run) -> Bool {
+  claim result == every axis: Axis { @values(axis).has(run.value(axis)) }
+
   @devices.has(run.device)
     and @systems.has(run.system)
     and @languages.has(run.language)

@@ -23,6 +23,10 @@ fn allows(values: Set<Text>?, value: Text) -> Bool {
 }
 
 pub fn Pattern.matches(self, run: Run) -> Bool {
+  claim result == every axis: Axis {
+    if @values(axis) is some(listed) { listed.has(run.value(axis)) }
+  }
+
   allows(@devices, run.device)
     and allows(@systems, run.system)
     and allows(@languages, run.language)
@@ -33,6 +37,12 @@ pub data Matrix { name: Text, base: Grid, additions: List<Grid>, exclusions: Lis
 
 // The values that the matrix or one of its additions lists.
 pub fn Matrix.listed(self, axis: Axis) -> Set<Text> {
+  claim every value: Text {
+    result.has(value)
+      == (@base.values(axis).has(value)
+        or any addition in @additions { addition.values(axis).has(value) })
+  }
+
   var values = copy @base.values(axis)
   for addition in @additions { values.add_all(addition.values(axis)) }
   values
@@ -66,4 +76,10 @@ pub fn Matrix.wanted_runs(self) -> Set<Run> {
 }
 
 // The runs that an addition asks for and an exclusion takes away again.
-pub fn Matrix.overruled_runs(self) -> Set<Run> { @added_runs().filter(run => @excludes(run)) }
+pub fn Matrix.overruled_runs(self) -> Set<Run> {
+  claim every run: Run {
+    result.has(run) == ((any addition in @additions { addition.has(run) }) and not @wants(run))
+  }
+
+  @added_runs().filter(run => @excludes(run))
+}

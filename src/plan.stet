@@ -27,8 +27,14 @@ pub fn Outcome.performed(self, wanted: Run) -> Run? {
   }
 }
 
+// The claims use these in place of the code's own tests, so that a slip in one of those shows.
+spec fn has_phone_with(lab: Lab, device: Text, system: Text) -> Bool {
+  lab.phones.get(device) is some(phone) and phone.systems.has(system)
+}
+
 spec fn can_take(run: Run, device: Text, matrix: Matrix, lab: Lab) -> Bool {
-  lab.offers(device, run.system) and not matrix.excludes(on_device(run, device))
+  has_phone_with(lab, device, run.system)
+    and every exclusion in matrix.exclusions { not exclusion.matches(Run { ..run, device }) }
 }
 
 spec fn Plan.matches_essentials(self, lab: Lab, replaced: Text, device: Text) -> Bool {
@@ -58,7 +64,7 @@ spec fn Plan.is_best_substitute(self, matrix: Matrix, lab: Lab, run: Run, device
 spec fn Plan.explains(self, lab: Lab, run: Run, loss: Loss) -> Bool {
   is_matched = any device: Text { @matches_essentials(lab, run.device, device) }
   has_system = any device: Text {
-    @matches_essentials(lab, run.device, device) and lab.offers(device, run.system)
+    @matches_essentials(lab, run.device, device) and has_phone_with(lab, device, run.system)
   }
 
   match loss {
@@ -69,7 +75,7 @@ spec fn Plan.explains(self, lab: Lab, run: Run, loss: Loss) -> Bool {
 }
 
 spec fn Plan.is_fair(self, matrix: Matrix, lab: Lab, run: Run, outcome: Outcome) -> Bool {
-  is_offered = lab.offers(run.device, run.system)
+  is_offered = has_phone_with(lab, run.device, run.system)
   match outcome {
     :kept => is_offered
     :moved(device) => not is_offered and @is_best_substitute(matrix, lab, run, device)
@@ -161,6 +167,14 @@ fn performed_runs(outcomes: Map<Run, Outcome>) -> Set<Run> {
   Set.of(outcomes.filter_map((wanted, outcome) => outcome.performed(wanted)))
 }
 
+// Whether `run` tests what `wanted` would have. It doesn't use the code's way of moving a run.
+spec fn Plan.stands_in_for(self, lab: Lab, run: Run, wanted: Run) -> Bool {
+  run.system == wanted.system
+    and run.language == wanted.language
+    and run.orientation == wanted.orientation
+    and (run.device == wanted.device or @matches_essentials(lab, wanted.device, run.device))
+}
+
 pub fn Plan.convert(self, matrix: Matrix, lab: Lab) -> Conversion {
   // Each wanted run has an outcome, and is kept, moved or lost only when it should be.
   claim every run: Run { result.outcomes.has(run) == matrix.wants(run) }
@@ -177,10 +191,23 @@ pub fn Plan.convert(self, matrix: Matrix, lab: Lab) -> Conversion {
     }
   }
 
+  // Nothing goes untested without being marked as lost, and nothing is run that nobody asked for.
+  claim every wanted, outcome in result.outcomes {
+    outcome is :lost(_) or any run: Run {
+      times_run(result.grids, run) == 1 and @stands_in_for(lab, run, wanted)
+    }
+  }
+
+  claim every run: Run {
+    if times_run(result.grids, run) > 0 {
+      any wanted: Run { matrix.wants(wanted) and @stands_in_for(lab, run, wanted) }
+    }
+  }
+
   // Whatever was substituted, the lab is never asked for an excluded run, or one that it can't do.
   claim every run: Run {
     if times_run(result.grids, run) > 0 {
-      lab.offers(run.device, run.system)
+      has_phone_with(lab, run.device, run.system)
         and every exclusion in matrix.exclusions { not exclusion.matches(run) }
     }
   }
