@@ -77,6 +77,10 @@ fn decode<T: Json + Owned>(text: Str) -> T {
 }
 
 fn check_matrices(plan: Plan) {
+  claim if succeeds {
+    every matrix in plan.matrices { plan.describes_phones_of(matrix) }
+  }
+
   var seen = Set<Text>()
   for matrix in plan.matrices {
     if not seen.add(matrix.name) {
@@ -119,6 +123,10 @@ fn check_properties(plan: Plan) {
 }
 
 pub fn read_plan(text: Str) -> Plan {
+  claim if succeeds {
+    every matrix in result.matrices { result.describes_phones_of(matrix) }
+  }
+
   WrittenPlan { phones, rules, matrices } = decode<WrittenPlan>(text)
   plan = Plan { phones, rules, matrices: matrices.map(written => written.matrix()) }
   check_matrices(plan)

@@ -114,7 +114,14 @@ fn place(run: Run, ranking: [Text], matrix: Matrix, lab: Lab) -> Outcome {
   :lost(loss)
 }
 
+pub spec fn Plan.describes_phones_of(self, matrix: Matrix) -> Bool {
+  every run: Run {
+    if matrix.wants(run) { @phones.has(run.device) }
+  }
+}
+
 fn Plan.place_all(self, matrix: Matrix, lab: Lab) -> Map<Run, Outcome> {
+  proved require @describes_phones_of(matrix)
   claim every run: Run { result.has(run) == matrix.wants(run) }
   claim every run, outcome in result { @is_fair(matrix, lab, run, outcome) }
 
@@ -176,6 +183,11 @@ spec fn Plan.stands_in_for(self, lab: Lab, run: Run, wanted: Run) -> Bool {
 }
 
 pub fn Plan.convert(self, matrix: Matrix, lab: Lab) -> Conversion {
+  proved require @describes_phones_of(matrix)
+
+  // A conversion never stops partway. `cover` says why its two exceptions are harmless.
+  claim never panics except ["deep recursion", grid.Grid.size]
+
   // Each wanted run has an outcome, and is kept, moved or lost only when it should be.
   claim every run: Run { result.outcomes.has(run) == matrix.wants(run) }
   claim every run, outcome in result.outcomes { @is_fair(matrix, lab, run, outcome) }
