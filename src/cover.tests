@@ -31,22 +31,59 @@ fn differing_axes(a: Grid, b: Grid) -> Int {
     + Int(a.orientations != b.orientations)
 }
 
+type Picks = List<(Few, Few, Few, Few)>
+
+fn all_runs() -> Set<Run> { grid_of("0 1 2 / 0 1 2 / 0 1 2 / 0 1 2").runs() }
+
+fn runs_from(picks: Picks, is_dense: Bool) -> Set<Run> {
+  picked = Set.of(picks.map(((a, b, c, d)) => run_of("{a} {b} {c} {d}")))
+  if is_dense { all_runs().difference(picked) } else { picked }
+}
+
 test "any runs are covered exactly, by grids that can't be merged, whatever their order" (
-  picks: List<(Few, Few, Few, Few)>,
+  picks: Picks,
   is_dense: Bool,
 ) {
-  all = grid_of("0 1 2 / 0 1 2 / 0 1 2 / 0 1 2").runs()
-  picked = Set.of(picks.map(((a, b, c, d)) => run_of("{a} {b} {c} {d}")))
-  runs = if is_dense { all.difference(picked) } else { picked }
+  runs = runs_from(picks, is_dense)
   grids = cover(runs)
-  for run in all {
+  for run in all_runs() {
     expect grids.count(grid => grid.has(run)) == Int(runs.has(run))
   }
 
   for at, grid in grids {
     expect grid.size() > 0
-    for earlier in grids[..at] { expect differing_axes(earlier, grid) > 1 }
+    expect Axis.all.all(axis => grid.values(axis).keys().is_sorted())
+    for earlier in grids[..at] {
+      expect differing_axes(earlier, grid) > 1
+      expect earlier.runs().size >= grid.runs().size
+    }
   }
 
   expect "{cover(Set.of(runs.keys().reversed()))}" == "{grids}"
+}
+
+// A slow model of the passes. Each grid is a text for each axis, with a digit for each value.
+fn fewest_grids(grids: [List<Text>], axes_left: [Int]) -> Int {
+  counts = axes_left.map(axis => {
+    groups = grids.group_by(grid => (grid[..axis] + grid[axis + 1..]).join("/"))
+    merged = groups.map((_, group) => {
+      var grid = copy group[0]
+      grid[axis] = group.map(member => copy member[axis]).sorted().join("")
+      grid
+    })
+
+    fewest_grids(merged, axes_left.filter(other => other != axis))
+  })
+
+  counts.min() else grids.size
+}
+
+test "the list is as short as the best order of passes makes it" (picks: Picks, is_dense: Bool) {
+  runs = runs_from(picks, is_dense)
+  singles = runs.map(run => Axis.all.map(axis => "{run.value(axis)}"))
+  expect cover(runs).size == fewest_grids(singles, [0, 1, 2, 3])
+}
+
+test "values are sorted as text" {
+  expect cover(runs_of(["a / 9 10 / en / p"]))[0].systems.keys() == ["10", "9"]
 }

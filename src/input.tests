@@ -1,3 +1,4 @@
+import ./grid { Axis }
 import ./helpers { grid_of, lab_of, names, pattern_of, properties_of }
 
 const sample = `
@@ -53,8 +54,25 @@ test "a malformed plan is refused, with the place" {
   expect refusal(`{"systems": ["13"]}`, `{}`)
     == "matrices[0].exclude[0]: needs devices, systems, languages or orientations"
   expect refusal(`"b": {`, `"a": {`) == "phones.a: appears twice"
+  expect refusal(`"smoke"`, `" "`) == "matrices[0].name: can't be blank"
+  expect refusal(`["os"]`, `["os", "os"]`) == "rules.essential[1]: appears twice"
+  expect refusal(`"add"`, `"exclude"`) == "matrices[0].exclude: appears twice"
+  expect refusal(`6.10`, `9223372036855`) == "phones.a.properties.screen: is out of range"
   expect refusal(`6.10`, `6.1234567`)
     == "phones.a.properties.screen: must have at most 6 digits after the point"
+}
+
+test "every axis is checked, in a matrix and in an exception" {
+  field = each("devices", "systems", "languages", "orientations")
+  values = each("[]", `[" "]`)
+  reason = "needs at least one value, and no blank ones"
+  expect refusal(`{"systems": ["13"]}`, "\{\"{field}\": {values}}")
+    == "matrices[0].exclude[0].{field}: {reason}"
+
+  axes =
+    Axis.all.map(axis => "\"{axis.field}\": {if axis.field == field { values } else { `["a"]` }}")
+  expect refusal(`"matrices": [`, "\"matrices\": [\{\"name\": \"m\", {axes.join(", ")}},")
+    == "matrices[0].{field}: {reason}"
 }
 
 test "a plan that contradicts itself is refused" {
@@ -78,6 +96,16 @@ test "a lab is read, and checked against the plan's rules" {
 
   expect read_lab(text.replace(`"x"`, `""`), Rules {}) fails Invalid {
     reason: "a phone's name can't be blank",
+  }
+}
+
+// Skipping it would leave the phone with no properties, and lose runs that it could take.
+test "a misspelled field of the lab is refused" {
+  expect read_lab(
+    `{"phones": {"x": {"systems": ["14"], "propertys": {}}}}`,
+    Rules {},
+  ) fails Invalid {
+    reason: "phones.x.propertys: line 1: propertys isn't allowed here. Did you mean properties?",
   }
 }
 

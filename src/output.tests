@@ -1,0 +1,21 @@
+import json { Json }
+import ./helpers
+import ./matrix { Matrix }
+
+data WrittenPlan { name: Text, grids: List<Grid> }
+data Written is Json { plans: List<WrittenPlan> }
+
+test "any names and values read back from the JSON as they were" (plans: List<WrittenPlan>) {
+  conversions = plans.map(written => Conversion {
+    matrix: Matrix {
+      name: written.name,
+      base: helpers.grid_of("///"),
+      additions: [],
+      exclusions: [],
+    },
+    outcomes: Map(),
+    grids: written.grids,
+  })
+
+  expect json.decode_strict<Written>(plans_json(conversions)).plans == plans
+}
