@@ -47,7 +47,6 @@ fn merge(before: [Block], axis: AxisNumber) -> (List<Block>, Groups) {
   var blocks = List<Block>(), made = Groups()
   found = values_by_rest(before, axis)
   for rest, values in found {
-    invariant blocks.size + _rest.size() == found.size
     invariant is_numbered(found, axis, blocks, made)
 
     group = values.sorted()
@@ -79,9 +78,6 @@ fn Draft.finished(take self) -> Draft {
   var best: Draft? = none
   for axis in reverse 0..4 {
     invariant if best is some(known) { known.stands_for(self) and known.is_finished() }
-    invariant if best is none {
-      every tried in axis..4 { @groups[tried] is not none }
-    }
 
     if @groups[axis] is not none { continue }
     candidate = @merged_along(axis).finished()

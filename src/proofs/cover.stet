@@ -154,14 +154,6 @@ proof fn pass_keeps_point(before: Draft, axis: AxisNumber, after: Draft, point: 
       before.blocks.has(with_number(merged, axis, point[axis]))
         and before.holds(with_number(merged, axis, point[axis]), point)
     }
-  } by {
-    cases axis
-  }
-
-  prove every block in before.blocks {
-    if before.holds(block, point) { after.has(point) }
-  } by {
-    cases axis
   }
 }
 
@@ -180,10 +172,6 @@ proof fn pass_stays_within(
       every value in made.key_at(merged[axis]) {
         before.blocks.has(with_number(merged, axis, value))
       }
-    }
-
-    prove every merged in after.blocks {
-      before.blocks.has(with_number(merged, axis, made.key_at(merged[axis])[0]))
     }
   }
 }

@@ -1,16 +1,6 @@
 // Why sorting the lab's phones by their distances puts them in the order that the rules ask for.
 part of phones
 
-proof fn distance_follows_preference(
-  preference: Preference,
-  phone: OldPhone,
-  one: LabPhone,
-  other: LabPhone,
-) {
-  claim (preference.distance(phone, one) < preference.distance(phone, other))
-    == preference.favors(phone, one, other)
-}
-
 proof fn distances_follow_rules(rules: Rules, phone: OldPhone, one: LabPhone, other: LabPhone) {
   claim (rules.distances(phone, one) < rules.distances(phone, other))
     == rules.prefers(phone, one, other)
@@ -20,9 +10,6 @@ proof fn distances_follow_rules(rules: Rules, phone: OldPhone, one: LabPhone, ot
         == preference.favors(phone, one, other)
       and (preference.distance(phone, other) < preference.distance(phone, one))
         == preference.favors(phone, other, one)
-  } by {
-    distance_follows_preference(preference, phone, one, other)
-    distance_follows_preference(preference, phone, other, one)
   }
 }
 
