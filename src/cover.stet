@@ -61,7 +61,7 @@ fn merge(before: [Block], axis: AxisNumber) -> (List<Block>, Groups) {
 
 fn Draft.merged_along(self, axis: AxisNumber) -> Draft {
   require @groups[axis] is none
-  claim result.stands_for(self)
+  claim result.stands_for(self) and result.groups[axis] is not none
 
   (blocks, made) = merge(@blocks, axis)
   var groups = @groups

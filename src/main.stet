@@ -71,14 +71,17 @@ spec fn loses_a_run(conversion: Conversion) -> Bool {
 }
 
 fn run(options: Options) -> Exit {
-  // Every matrix of the plan is reported, and a lost run in any of them sets the exit code.
+  // Every matrix is converted, written and reported, and a lost run in any sets the exit code.
   claim if succeeds {
-    any input.read_plan(_) returned plan {
-      any print_reports(reported, _, _) returned _ {
-        reported.size == plan.matrices.size
-          and every at, matrix in plan.matrices { identical(reported[at].matrix, matrix) }
-          and result.code == Int(any conversion in reported { loses_a_run(conversion) })
-      }
+    any print_reports(conversions, plan, lab) returned _ {
+      (any input.read_plan(_) returned accepted { identical(accepted, plan) })
+        and (any input.read_lab(_, _) returned accepted { identical(accepted, lab) })
+        and conversions.size == plan.matrices.size
+        and (every at, matrix in plan.matrices {
+          identical(conversions[at], plan.convert(matrix, lab))
+        })
+        and (any write_plans(_, text) returned _ { text == output.plans_json(conversions) })
+        and result.code == Int(any conversion in conversions { loses_a_run(conversion) })
     }
   }
 
