@@ -37,4 +37,5 @@
   name on an axis, an exclusion or addition with no axis, two matrices with one name, a phone that
   the plan doesn't describe, an old phone that lacks an essential property, a preference for a
   property that no old phone states, and a `nearest` property that isn't a number.
+- A repeated preference is accepted, and changes nothing.
 - A plan's grids are listed largest first, and their values are sorted as text.

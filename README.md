@@ -39,19 +39,38 @@ best-ranked phone that matches the essential properties, has the system and isn'
 run. If there's none, the run is lost.
 
 ## How far to trust it
-**Proved,** for each matrix as it was read:
+**Proved,** for each matrix, from the plan and the lab as they were read to the grids before they're
+written as JSON:
 - Every wanted run is kept, moved or marked as lost. It's kept whenever the lab offers it, and lost
-  only if no phone qualifies.
-- A substitute matches every essential property.
-- No run that goes into the grids is excluded, or needs a phone or a system that the lab lacks.
+  only if no phone qualifies. The reason that's recorded for a loss is true.
+- A substitute matches every essential property, and ranks first among the phones that could take
+  the run, by the preferences and then the lab's order. Only the phone changes.
+- The grids hold each kept or moved run exactly once, and nothing else.
+- No run in the grids is excluded, or needs a phone or a system that the lab lacks.
+- Converting an accepted plan never stops with an internal error. That leaves out running out of
+  memory or stack, and a grid of 2^63 runs.
 
-**Checked on every call,** by a check that's proved to accept no wrong answer: the grids hold each
-kept or moved run exactly once, and nothing else. The program would stop before it wrote other grids.
+**Proved of the report,** up to where it's turned into text: which runs moved to each substitute and
+how many of them were merged, which were lost for each reason, which values are no longer tested,
+and which additions were overruled.
 
-**Only tested:** reading and writing the files, the report, that the substitute is the best-ranked
-one, and the small definitions that the proofs share with the code, such as when an exclusion
-matches a run. Generated plans are compared with a separate model, from JSON to JSON.
+**Proved of the command:**
+- If it ends with 0 or 1, every matrix was converted, written and reported, and the code is 1 exactly
+  when one of them lost a run. A failure to write to standard error isn't noticed.
+- It writes no file but the one that `--out` names, and only after it has accepted both inputs and
+  found that this file is neither of them.
+
+The proofs rely on Stet's libraries, for instance to tell whether two names are the same file.
+
+**Only tested:**
+- Reading the JSON, with its refusals and the axes that an addition leaves out, and writing it.
+- The report's text, its first line's counts and its list of possible misspellings.
+- That the grids are few, largest first and sorted, and that none is empty.
+- That `--out` holds the old plans or the new ones after a crash or a disk failure.
+
+Generated plans with several matrices are run through the command, and their grids, every line of
+their report and their exit code are compared with a separate model.
 
 The list of grids is found greedily, and isn't always the shortest possible. Time grows with runs
-times exclusions: 200,000 runs with 200 exclusions took 1 s, and a million with 1,000 took 9 s and
-350 MB.
+times exclusions: 200,000 runs with 200 exclusions took under 1 s, and a million with 1,000 took 8 s
+and 350 MB.
