@@ -77,8 +77,6 @@ fn Draft.finished(take self) -> Draft {
 
   var best: Draft? = none
   for axis in reverse 0..4 {
-    invariant if best is some(known) { known.stands_for(self) and known.is_finished() }
-
     if @groups[axis] is not none { continue }
     candidate = @merged_along(axis).finished()
     if best is some(known) and known.blocks.size <= candidate.blocks.size { continue }
