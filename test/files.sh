@@ -42,4 +42,8 @@ expect_exit 2 "$PROGRAM" plan.json lab.json --out hard-link.json
 
 if [ -w /dev/full ]; then
   expect_exit 3 sh -c '"$PROGRAM" plan.json lab.json > /dev/full'
+
+  # The report is all that says that phone a was replaced, so losing it isn't a success.
+  expect_exit 4 sh -c '"$PROGRAM" plan.json lab.json 2> /dev/full'
+  cmp printed out
 fi
