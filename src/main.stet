@@ -59,8 +59,13 @@ fn write_plans(options: Options, text: Str) {
 }
 
 fn print_reports(conversions: [Conversion], plan: Plan, lab: Lab) {
-  claim every conversion in conversions {
-    any io.print_error(text) returned _ { text == report.report(conversion, plan, lab) }
+  // It succeeds only if standard error took every matrix's report.
+  claim if succeeds {
+    every conversion in conversions {
+      any Stderr.write(bytes) returned :done {
+        bytes == "{report.report(conversion, plan, lab)}\n".bytes
+      }
+    }
   }
 
   for conversion in conversions { io.print_error(report.report(conversion, plan, lab)) }
