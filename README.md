@@ -16,6 +16,7 @@ That writes [the new plans](examples/grids.json), one for each matrix, and print
 | 1 | The plans were written, and some runs were lost, as in this example |
 | 2 | An argument or an input is wrong, and nothing was written |
 | 3 | The plans couldn't be written |
+| 4 | The plans were written, but the report wasn't, or not all of it. Runs may have been lost |
 
 ## The input
 A *run* is a device, a system, a language and an orientation. [The plan](examples/plan.json) has:
@@ -56,7 +57,7 @@ and which additions were overruled.
 
 **Proved of the command:**
 - If it ends with 0 or 1, every matrix was converted, written and reported, and the code is 1 exactly
-  when one of them lost a run. A failure to write to standard error isn't noticed.
+  when one of them lost a run.
 - It writes no file but the one that `--out` names, and only after it has accepted both inputs and
   found that this file is neither of them.
 

@@ -18,11 +18,12 @@ data Options {
 
 Options is cli.Cli { plan as "PLAN", lab as "LAB", out as "-o --out FILE" }
 
-table Exit     | code: u8 {
-  complete     | 0
-  lost_runs    | 1
-  bad_input    | 2
-  write_failed | 3
+table Exit      | code: u8 {
+  complete      | 0
+  lost_runs     | 1
+  bad_input     | 2
+  write_failed  | 3
+  report_failed | 4
 }
 
 // Only `write_plans` changes files, and only after both inputs have been accepted.
@@ -68,7 +69,12 @@ fn print_reports(conversions: [Conversion], plan: Plan, lab: Lab) {
     }
   }
 
-  for conversion in conversions { io.print_error(report.report(conversion, plan, lab)) }
+  // `io.print_error` would ignore a failure.
+  for conversion in conversions {
+    if Stderr.write("{report.report(conversion, plan, lab)}\n") is not :done {
+      fail Failure { exit: :report_failed, message: "couldn't write the report" }
+    }
+  }
 }
 
 spec fn loses_a_run(conversion: Conversion) -> Bool {

@@ -159,6 +159,16 @@ test "plans that can't be written make the exit code 3" with scenarios {
   })
 }
 
+test "a failure to write any matrix's report is noticed" {
+  plan = input.read_plan(plan_using(["a", "b", "a"]))
+  lab = input.read_lab(picky_lab, plan.rules)
+  conversions = plan.matrices.map(matrix => plan.convert(matrix, lab))
+
+  for _ in 0..each(0..3) { Stderr.write.answer_next(:done) }
+  Stderr.write.answer_next(:failed(each(:full, :closed)))
+  expect print_reports(conversions, plan, lab) fails Failure { exit: :report_failed, .. }
+}
+
 test "whatever fails, the output is the old file or the new one" with scenarios {
   with_tool(() => {
     write_file("lab", folding_lab())
