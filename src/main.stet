@@ -50,6 +50,9 @@ fn write_plans(options: Options, text: Str) {
       }
   }
 
+  // It never skips the write, or hides its failure.
+  claim if succeeds { io.save_or_print returned _ }
+
   if options.out is some(out)
       and (io.is_same_file(out.path(), options.plan.path())
         or io.is_same_file(out.path(), options.lab.path())) {
@@ -110,6 +113,11 @@ fn run(options: Options) -> Exit {
 }
 
 fn main() -> u8 {
+  // Once the arguments are accepted, 0 and 1 come only from a run that finished with that code.
+  claim if result <= 1 {
+    cli.read<Options> failed _ or any run(_) returned exit { exit.code == result }
+  }
+
   options = cli.read<Options>("regrid") catch e { return cli.report(e) }
   exit = run(options) catch failure {
     return io.report(failure.exit.code, "regrid: {system.unquoted_line(failure.message)}")
