@@ -48,30 +48,35 @@ written as JSON:
   the run, by the preferences and then the lab's order. Only the phone changes.
 - The grids hold each kept or moved run exactly once, and nothing else.
 - No run in the grids is excluded, or needs a phone or a system that the lab lacks.
-- Converting an accepted plan never stops with an internal error. That leaves out running out of
-  memory or stack, and a grid of 2^63 runs.
+- Finding the grids for an accepted plan never stops with an internal error. That leaves out running
+  out of memory or stack, and a grid of 2^63 runs.
 
 **Proved of the report,** up to where it's turned into text: which runs moved to each substitute and
 how many of them were merged, which were lost for each reason, which values are no longer tested,
 and which additions were overruled.
 
 **Proved of the command:**
-- If it ends with 0 or 1, every matrix was converted, written and reported, and the code is 1 exactly
-  when one of them lost a run.
+- If a conversion ends with 0 or 1, every matrix was converted, and writing the plans and every
+  report succeeded. The code is 1 exactly when a matrix lost a run.
 - It writes no file but the one that `--out` names, and only after it has accepted both inputs and
   found that this file is neither of them.
 
 The proofs rely on Stet's libraries, for instance to tell whether two names are the same file.
 
 **Only tested:**
-- Reading the JSON, with its refusals and the axes that an addition leaves out, and writing it.
-- The report's text, its first line's counts and its list of possible misspellings.
+- Reading the JSON, with its refusals and the axes that an addition leaves out.
+- That the JSON that's written holds all of the grids.
+- The report's text, its first line's counts and its list of possible misspellings, and that making
+  it never stops with an internal error.
 - That the grids are few, largest first and sorted, and that none is empty.
 - That `--out` holds the old plans or the new ones after a crash or a disk failure.
 
 Generated plans with several matrices are run through the command, and their grids, every line of
 their report and their exit code are compared with a separate model.
 
-The list of grids is found greedily, and isn't always the shortest possible. Time grows with runs
-times exclusions: 200,000 runs with 200 exclusions took under 1 s, and a million with 1,000 took 8 s
-and 350 MB.
+The list of grids is found greedily, and isn't always the shortest possible. It can be longer than a
+matrix and its additions were, even if nothing is excluded.
+
+Time grows with runs times exclusions: 200,000 runs with 200 exclusions took under 1 s, and a million
+with 1,000 took 8 s and 350 MB. A run goes through the exclusions again for each substitute that it
+tries, so 200,000 runs took 12 s when 200 exclusions ruled out all 200 lab phones for half of them.
