@@ -12,8 +12,8 @@
    `a b c / 12 14 15 / de`, `d / 14 / de fr` and `b c d / 13 15 / fr` don't overlap, and come back as
    four. In trials, 11 such grids became up to 17. Starting from the written grids as well, and
    keeping the shorter list, would mend that, but it changes the rule for "greedily" below.
-4. **Will a matrix have 100,000 runs or more, with thousands of exclusions?** With 10,000 runs, every
-   shape that was tried took under 1 s. But 100,000 runs with 20,000 exclusions took 29 s, and
+4. **Will a matrix have 100,000 runs or more, with thousands of exclusions?** 10,000 runs with 3,000
+   exclusions took under 1 s. But 100,000 runs with 20,000 exclusions took 29 s, and
    README.md has another slow case. If that's real, the exclusions need an index by phone.
 5. **Should `--out FILE` be refused when standard error goes to the same file?** Today the plans
    replace that file, so the report is lost, and the exit code doesn't show it.
