@@ -132,6 +132,18 @@ test "bad input is refused, and nothing is written" with scenarios {
   })
 }
 
+test "a null axis is refused, and doesn't stand for any value" with scenarios {
+  with_tool(() => {
+    write_file("plan", example_plan.replace(`["pixel-7"]`, "null"))
+    expect run_command("plan lab -o new")
+      == refused("plan: matrices[0].exclude[0].devices: is null")
+
+    write_file("plan", example_plan.replace(`["13"]`, "null"))
+    expect run_command("plan lab -o new") == refused("plan: matrices[0].add[0].systems: is null")
+    expect read_file("new") is none
+  })
+}
+
 test "a refused plan leaves an earlier result as it was" with scenarios {
   with_tool(() => {
     write_file("new", "an earlier result")
