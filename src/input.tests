@@ -1,5 +1,6 @@
 import ./grid { Axis }
 import ./helpers { grid_of, lab_of, names, pattern_of, properties_of }
+import ./worlds
 
 const sample = `
   {
@@ -117,4 +118,45 @@ test "a damaged plan is refused, or else can be converted" (position: u16, new_b
   for matrix in plan.matrices {
     expect plan.convert(matrix, lab_of([])).outcomes.size == matrix.wanted_runs().size
   }
+}
+
+// Every way to put a null in place of one value of `tree`, with the place of that value.
+fn with_one_null(tree: json.Tree, place: Str = "") -> List<(Text, json.Tree)> {
+  var found: List<(Text, json.Tree)> = [(place.trim_prefix("."), :null)]
+  match tree {
+    :list(items) => for at, item in items {
+      for (inner, damaged) in with_one_null(item, "{place}[{at}]") {
+        var changed = copy items
+        changed[at] = damaged
+        found.push((inner, :list(changed)))
+      }
+    }
+    :object(fields) => for at, name in fields.names {
+      for (inner, damaged) in with_one_null(fields.values[at], "{place}.{name}") {
+        var changed = copy tree
+        _ = changed.put(name, damaged)
+        found.push((inner, changed))
+      }
+    }
+    else => {}
+  }
+
+  found
+}
+
+fn expect_nulls_refused(text: Str, read_text: fn(Str) fails Invalid) {
+  for (place, damaged) in with_one_null(json.parse(text).root().tree()) {
+    read_text(damaged.json()) catch e {
+      expect e.reason.starts_with(place)
+      continue
+    }
+
+    panic("a null at {place} was accepted")
+  }
+}
+
+test "a null anywhere in a plan or a lab is refused, with the place" (seed: u64) {
+  world = worlds.some_world(seed)
+  expect_nulls_refused(world.plan_json(), text => { _ = read_plan(text) })
+  expect_nulls_refused(world.lab_json(), text => { _ = read_lab(text, Rules {}) })
 }
