@@ -1,21 +1,18 @@
 # Notes
 
 ## Open questions
-1. **Should `null` on an axis be refused, as `[]` is?** Today it's an axis that's left out, so
-   `{"devices": null, "systems": ["12"]}` excludes system 12 on every phone, with no warning. That
-   suits a script that writes null for "any", but not one that writes it for an empty list.
-2. **Should the report warn when the plan and the lab disagree about properties?** Today it doesn't.
+1. **Should the report warn when the plan and the lab disagree about properties?** Today it doesn't.
    If the lab calls `maker` `brand`, then `{"same": "maker"}` does nothing, and the later rules choose
    the substitute. A phone that's `android` in the plan and `ios` in the lab keeps its runs, even if
    the platform is essential.
-3. **Should a plan never get more grids than it was written with?** Today it can. The grids
+2. **Should a plan never get more grids than it was written with?** Today it can. The grids
    `a b c / 12 14 15 / de`, `d / 14 / de fr` and `b c d / 13 15 / fr` don't overlap, and come back as
    four. In trials, 11 such grids became up to 17. Starting from the written grids as well, and
    keeping the shorter list, would mend that, but it changes the rule for "greedily" below.
-4. **Will a matrix have 100,000 runs or more, with thousands of exclusions?** 10,000 runs with 3,000
+3. **Will a matrix have 100,000 runs or more, with thousands of exclusions?** 10,000 runs with 3,000
    exclusions took under 1 s. But 100,000 runs with 20,000 exclusions took 29 s, and
    README.md has another slow case. If that's real, the exclusions need an index by phone.
-5. **Should `--out FILE` be refused when standard error goes to the same file?** Today the plans
+4. **Should `--out FILE` be refused when standard error goes to the same file?** Today the plans
    replace that file, so the report is lost, and the exit code doesn't show it.
 
 ## Rules that must always hold
@@ -28,6 +25,7 @@
 6. A phone that the lab has is kept. Otherwise I get the qualifying phone that my rules rank first.
 7. My input files are never overwritten, and a refused plan writes nothing.
 8. If writing the plans or the report fails, the exit code isn't 0 or 1.
+9. A null never stands for "any". It's refused wherever it is.
 
 ## Other rules
 - An exclusion wins over a special addition, and the report lists every added run that an exclusion

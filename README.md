@@ -26,6 +26,7 @@ A *run* is a device, a system, a language and an orientation. [The plan](example
   - `add` lists more grids. An axis that one leaves out has the matrix's own values.
   - `exclude` lists runs that must never happen, even if they're added. An axis that an exclusion
     leaves out matches anything. It may name a phone of the lab, to rule that out as a substitute.
+  - An axis that's `null` or `[]` is refused, and doesn't count as left out.
 - `phones`, with the `properties` (text, numbers or Booleans) of every phone that a matrix uses.
 - `rules`, which are optional.
   - `essential` lists the properties that a substitute has to match. A phone may list more in an

@@ -20,6 +20,9 @@ data WrittenException { devices: Names?, systems: Names?, languages: Names?, ori
       or languages is not none
       or orientations is not none, "needs devices, systems, languages or orientations"
 
+// A script may write null for an empty list, so it mustn't pass for an axis that's left out.
+WrittenException is Json { null_is_none = false }
+
 data WrittenMatrix {
   name: Name,
   devices: Names,
