@@ -89,3 +89,14 @@ test "a value that only an exclusion names is pointed out, unless it's a phone o
 test "a name can't add a line to the report" {
   expect report_lines(["a / 13 14 /"], name: "m\n  Lost runs:").size == 1
 }
+
+// Names with no digits in them, separated by spaces.
+fn many_names(count: Int) -> Text {
+  List.filled_by(count, at => "{Char('a' + u8(at % 26))}".repeat(1 + at / 26)).join(" ")
+}
+
+test "counts have commas between thousands" {
+  lines = report_lines(["a / 13 /"], additions: ["a / 13 14 / {many_names(1000)} / l"])
+  expect lines[0]
+    == "m: 2,004 runs wanted (1,002 kept, 0 moved, 1,002 lost), now 1,002 runs in 2 grids"
+}
