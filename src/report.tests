@@ -1,6 +1,8 @@
-import ./helpers { grid_of, lab_of, pattern_of, run_of }
+import ./helpers { grid_of, lab_of, names, pattern_of, run_of }
+import ./input
 import ./matrix { Matrix }
 import ./phones { OldPhone, Rules }
+import ./worlds
 
 // Phone a is wanted on two systems and in two languages, and any phone may stand in for it.
 fn report_lines(
@@ -99,4 +101,22 @@ test "counts have commas between thousands" {
   lines = report_lines(["a / 13 /"], additions: ["a / 13 14 / {many_names(1000)} / l"])
   expect lines[0]
     == "m: 2,004 runs wanted (1,002 kept, 0 moved, 1,002 lost), now 1,002 runs in 2 grids"
+}
+
+// Every run is wanted in a thousand orientations, so that each count of runs is 0 or has four
+// digits. No name in a world has that many.
+test "no count in any report lacks its commas" (seed: u64) {
+  world = worlds.some_world(seed)
+  old_plan = input.read_plan(world.plan_json())
+  lab = input.read_lab(world.lab_json(), old_plan.rules)
+  var matrix = copy old_plan.matrices[0]
+  matrix.base.orientations = names(many_names(1000))
+  for edit addition in matrix.additions { addition.orientations = matrix.base.orientations }
+  for edit exclusion in matrix.exclusions {
+    if exclusion.orientations is not none { exclusion.orientations = matrix.base.orientations }
+  }
+
+  for word in report(old_plan.convert(matrix, lab), old_plan, lab).words() {
+    expect word.split(',').all(part => part.bytes.count(byte => byte.is_digit()) <= 3)
+  }
 }
