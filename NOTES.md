@@ -47,6 +47,7 @@
 - Runs that become the same by substitution are performed once. They're reported as merged, and
   don't count as lost. A worse phone isn't chosen to keep them apart. If the substitute's own run
   wasn't wanted, the first of them that the matrix lists isn't counted as merged.
+- Every count in the report has commas between thousands.
 - Of the report's findings, only lost runs change the exit code.
 - If standard error is closed, or its reader leaves before the report is written, the exit code is 4.
   Sending the report to /dev/null isn't a failure.

@@ -117,8 +117,12 @@ fn WrittenPlan.points(self) -> List<Point> {
   @grids.flat_map(grid => points_in(fields.map(field => numbers(grid[field]))))
 }
 
+fn figure(count: Int) -> Text {
+  if count < 1000 { "{count}" } else { "{figure(count / 1000)},{(count % 1000).zero_pad(3)}" }
+}
+
 fn runs(count: Int) -> Text {
-  if count == 1 { "1 run" } else { "{count} runs" }
+  if count == 1 { "1 run" } else { "{figure(count)} runs" }
 }
 
 // The report lists runs as grids. The model has one line for all of the runs under a heading.
@@ -167,8 +171,13 @@ fn substitution_lines(world: World, matrix: Matrix) -> List<Text> {
     :moved(id) = fate else continue
     wanted = wanted_points(matrix).count(point => point[0] == replaced)
     merged = points.count(point => is_merged(world, matrix, point, id))
-    merged_text = if merged == 0 { "" } else { ", {merged} merged with what {id} already runs" }
-    lines.push("{replaced} -> {id}: {points.size} of {runs(wanted)}{merged_text}")
+    merged_text = if merged == 0 {
+      ""
+    } else {
+      ", {figure(merged)} merged with what {id} already runs"
+    }
+
+    lines.push("{replaced} -> {id}: {figure(points.size)} of {runs(wanted)}{merged_text}")
     if points.size != wanted { lines.push(runs_line(points)) }
   }
 
@@ -210,8 +219,8 @@ fn report_lines(world: World, matrix: Matrix, grid_count: Int) -> List<Text> {
   performed = performed_points(world, matrix)
   kept = wanted.count(point => fate_of(world, matrix, point) is :kept)
   lost = lost_points(world, matrix).size
-  counts = "{kept} kept, {wanted.size - kept - lost} moved, {lost} lost"
-  grids = if grid_count == 1 { "1 grid" } else { "{grid_count} grids" }
+  counts = "{figure(kept)} kept, {figure(wanted.size - kept - lost)} moved, {figure(lost)} lost"
+  grids = if grid_count == 1 { "1 grid" } else { "{figure(grid_count)} grids" }
   summary =
     "{matrix.name}: {runs(wanted.size)} wanted ({counts}), now {runs(performed.size)} in {grids}"
 

@@ -142,12 +142,12 @@ fn section(title: Str, lines: [Text]) -> List<Text> {
 
 fn summary_line(conversion: Conversion) -> Text {
   outcomes = conversion.outcomes
-  kept = outcomes.count((_, outcome) => outcome is :kept)
-  moved = outcomes.count((_, outcome) => outcome is :moved(_))
+  kept = outcomes.count((_, outcome) => outcome is :kept).with_commas()
+  moved = outcomes.count((_, outcome) => outcome is :moved(_)).with_commas()
+  lost = conversion.lost_count().with_commas()
   performed = conversion.grids.sum(grid => grid.size())
   grids = conversion.grids.size.with_noun("grid", "grids")
-  before =
-    "{runs_text(outcomes.size)} wanted ({kept} kept, {moved} moved, {conversion.lost_count()} lost)"
+  before = "{runs_text(outcomes.size)} wanted ({kept} kept, {moved} moved, {lost} lost)"
   "{conversion.matrix.name}: {before}, now {runs_text(performed)} in {grids}"
 }
 
@@ -156,9 +156,9 @@ fn substitution_lines(changes: Changes) -> List<Text> {
   for (replaced, device), substitution in changes.substitutions {
     moved = substitution.runs.size
     wanted = changes.wanted_by_device[replaced]
-    var line = "{replaced} -> {device}: {moved} of {runs_text(wanted)}"
+    var line = "{replaced} -> {device}: {moved.with_commas()} of {runs_text(wanted)}"
     if substitution.merged_count > 0 {
-      line += ", {substitution.merged_count} merged with what {device} already runs"
+      line += ", {substitution.merged_count.with_commas()} merged with what {device} already runs"
     }
 
     lines.push(line)

@@ -67,5 +67,5 @@ for device, *rest in set(runs(base)) - excluded:
 with open("grids.json") as file:
     grids = json.load(file)["plans"][0]["grids"]
 assert sorted(run for grid in grids for run in runs(grid)) == sorted(expected)
-assert f" {lost} lost)" in summary
+assert f" {lost:,} lost)" in summary
 assert len(grids) < len(expected) / 100
