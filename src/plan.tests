@@ -59,3 +59,46 @@ test "a run that no phone qualifies for is lost, with the reason" {
     == :lost(:all_excluded)
   expect converted(base, [near]).grids.is_empty()
 }
+
+// The grids for a matrix that's written as these, of which the first is its own. Each old phone is
+// of a kind of its own, and the kind is essential.
+fn regridded(written: [Str], lab: [Str], exclusions: [Str] = []) -> List<Grid> {
+  matrix = Matrix {
+    name: "smoke",
+    base: grid_of(written[0]),
+    additions: written[1..].map(text => grid_of(text)),
+    exclusions: exclusions.map(text => pattern_of(text)),
+  }
+
+  plan = Plan {
+    phones: Map.of(
+      names("a b c d z").keys(),
+      name => (name, OldPhone { properties: properties_of("kind={name}") }),
+    ),
+    rules: Rules { essential: names("kind") },
+    matrices: [matrix],
+  }
+
+  plan.convert(matrix, lab_of(lab)).grids
+}
+
+const three_phones: List<Str> = ["a / 12 13 14 15 /", "b / 12 13 14 15 /", "c / 12 13 14 15 /"]
+const four_phones: List<Str> = three_phones + ["d / 12 13 14 15 /"]
+
+test "three grids that don't overlap come back as those three, largest first" {
+  written: [Str] = ["a b c / 12 14 15 / de / p", "d / 14 / de fr / p", "b c d / 13 15 / fr / p"]
+  expect regridded(written, four_phones) == [0, 2, 1].map(at => grid_of(written[at]))
+}
+
+test "so do three that are still complete after an exclusion, a substitution and a loss" {
+  expect regridded(
+    ["a b c z / 12 14 15 / de ja / p", "d / 14 / de fr / p", "b c d / 13 15 / fr / p"],
+    three_phones + ["n / 12 13 14 15 / kind=d"],
+    exclusions: ["/ / ja /"],
+  )
+    == [
+      grid_of("a b c / 12 14 15 / de / p"),
+      grid_of("b c n / 13 15 / fr / p"),
+      grid_of("n / 14 / de fr / p"),
+    ]
+}
