@@ -5,7 +5,7 @@ import server/scenarios { CommandResult }
 import ./input
 import ./output
 import ./report
-import ./worlds { Lists, Matrix, Phone, Point, Rule, World, fields, some_world }
+import ./worlds { Lists, Matrix, Phone, Point, Rule, World, fields, some_plain_world, some_world }
 
 fn points_in(lists: Lists) -> List<Point> {
   var points = List<Point>()
@@ -28,10 +28,14 @@ fn is_excluded(matrix: Matrix, point: Point) -> Bool {
   )
 }
 
-fn added_points(matrix: Matrix) -> List<Point> {
-  matrix.additions.flat_map(lists => points_in(List.filled_by(4, axis => {
+fn written_points(matrix: Matrix, lists: Lists) -> List<Point> {
+  points_in(List.filled_by(4, axis => {
     if lists[axis].is_empty() { copy matrix.base[axis] } else { copy lists[axis] }
-  })))
+  }))
+}
+
+fn added_points(matrix: Matrix) -> List<Point> {
+  matrix.additions.flat_map(lists => written_points(matrix, lists))
 }
 
 // In the order that the matrix lists them.
@@ -82,10 +86,10 @@ fn fate_of(world: World, matrix: Matrix, point: Point) -> Fate {
   :lost("excluded on every phone that qualifies and has the system")
 }
 
-// The runs that the lab performs, each once.
-fn performed_points(world: World, matrix: Matrix) -> List<Point> {
+// The runs that the lab performs for these wanted ones, each once.
+fn performed_for(world: World, matrix: Matrix, wanted: [Point]) -> List<Point> {
   var performed = List<Point>()
-  for point in wanted_points(matrix) {
+  for point in wanted {
     match fate_of(world, matrix, point) {
       :kept => performed.push_unique(point)
       :moved(id) => performed.push_unique(on_phone(point, id))
@@ -94,6 +98,28 @@ fn performed_points(world: World, matrix: Matrix) -> List<Point> {
   }
 
   performed
+}
+
+fn performed_points(world: World, matrix: Matrix) -> List<Point> {
+  performed_for(world, matrix, wanted_points(matrix))
+}
+
+fn is_complete(points: [Point]) -> Bool {
+  values = List.filled_by(4, axis => Set.of(points.map(point => point[axis])).keys())
+  points_in(values).size == points.size
+}
+
+// How many written grids come to anything, if those are still complete and no two share a run.
+fn plain_count(world: World, matrix: Matrix) -> Int? {
+  parts = ([matrix.base] + matrix.additions)
+    .map(lists => {
+      wanted = written_points(matrix, lists).filter(point => not is_excluded(matrix, point))
+      performed_for(world, matrix, wanted)
+    })
+    .filter(part => not part.is_empty())
+
+  are_apart = parts.sum(part => part.size) == performed_points(world, matrix).size
+  if are_apart and parts.all(part => is_complete(part)) { parts.size } else { none }
 }
 
 fn lost_points(world: World, matrix: Matrix) -> List<Point> {
@@ -253,6 +279,7 @@ fn expect_model_output(world: World, plans_json: Str, report_text: Str) {
   var lines = List<Text>()
   for at, matrix in world.matrices {
     expect spelled(written[at].points()) == spelled(performed_points(world, matrix))
+    if plain_count(world, matrix) is some(most) { expect written[at].grids.size <= most }
     lines.append(report_lines(world, matrix, written[at].grids.size))
   }
 
@@ -267,7 +294,7 @@ pub fn expect_model_result(world: World, done: CommandResult) {
 }
 
 test "the written grids and the report are the model's" (seed: u64) {
-  world = some_world(seed)
+  world = if each(false, true) { some_plain_world(seed) } else { some_world(seed) }
   plan = input.read_plan(world.plan_json())
   lab = input.read_lab(world.lab_json(), plan.rules)
   conversions = plan.matrices.map(matrix => plan.convert(matrix, lab))

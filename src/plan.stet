@@ -182,6 +182,30 @@ spec fn Plan.stands_in_for(self, lab: Lab, run: Run, wanted: Run) -> Bool {
     and (run.device == wanted.device or @matches_essentials(lab, wanted.device, run.device))
 }
 
+// Whether `run` is among those that a written grid comes to, after exclusions, substitutions and
+// losses. An excluded run has no outcome.
+spec fn comes_to(written: Grid, outcomes: Map<Run, Outcome>, run: Run) -> Bool {
+  any wanted, outcome in outcomes { written.has(wanted) and outcome.performed(wanted) == run }
+}
+
+// Whether each written grid comes to just the runs of the grid at its position in `after`, and no
+// two of those share a run.
+spec fn stay_plain(written: [Grid], outcomes: Map<Run, Outcome>, after: [Grid]) -> Bool {
+  after.size == written.size
+    and (every at, grid in after {
+      every run: Run { grid.has(run) == comes_to(written[at], outcomes, run) }
+    })
+    and every later in 0..after.size {
+      every at in 0..later {
+        every run: Run { not (after[at].has(run) and after[later].has(run)) }
+      }
+    }
+}
+
+spec fn has_runs(grid: Grid) -> Bool {
+  any run: Run { grid.has(run) }
+}
+
 pub fn Plan.convert(self, matrix: Matrix, lab: Lab) -> Conversion {
   proved require @describes_phones_of(matrix)
 
@@ -221,6 +245,13 @@ pub fn Plan.convert(self, matrix: Matrix, lab: Lab) -> Conversion {
     if times_run(result.grids, run) > 0 {
       has_phone_with(lab, run.device, run.system)
         and every exclusion in matrix.exclusions { not exclusion.matches(run) }
+    }
+  }
+
+  // Written grids that stay complete and apart never come back as more grids.
+  claim every after: List<Grid> {
+    if stay_plain([matrix.base] + matrix.additions, result.outcomes, after) {
+      result.grids.size <= after.count(grid => has_runs(grid))
     }
   }
 

@@ -8,6 +8,7 @@ pub type Point = [Int; 4]
 // Phones 0 to 2 are in the plan. The lab has some of 0 to 5.
 const plan_sizes = [3, 2, 3, 2]
 const all_sizes = [6, 2, 3, 2]
+const plain_sizes = [3, 4, 4, 2]  // With fewer values, the greedy merge is seldom beaten.
 pub const fields = ["devices", "systems", "languages", "orientations"]
 
 // The values on each axis. An empty list is an axis that's left out.
@@ -110,6 +111,43 @@ pub fn some_world(seed: u64) -> World {
   matrix_count = 1 + rng.below(3)
   matrices = List.filled_by(matrix_count, at => some_matrix(edit rng, "m{at}"))
   World { old_phones, lab, essential, prefer, matrices }
+}
+
+fn are_apart(one: Lists, other: Lists) -> Bool {
+  [0, 1, 2, 3].any(axis => not one[axis].any(value => other[axis].has(value)))
+}
+
+// Its written grids share no run, though an exclusion or a substitute may yet cut or join them.
+fn some_plain_matrix(edit rng: random.Rng, name: Text) -> Matrix {
+  var grids = List<Lists>()
+  for _ in 0..12 {
+    lists = some_lists(edit rng, plain_sizes, false)
+    if grids.all(earlier => are_apart(earlier, lists)) { grids.push(lists) }
+  }
+
+  exclusion_count = rng.below(2)
+  Matrix {
+    name,
+    base: grids[0],
+    additions: copy grids[1..],
+    exclusions: List.filled_by(exclusion_count, _ => some_lists(edit rng, all_sizes, true)),
+  }
+}
+
+// The lab has most of the old phones, on every system, so the written grids often stay complete.
+pub fn some_plain_world(seed: u64) -> World {
+  var world = some_world(seed), rng = random.new(~seed)
+  for id in 0..3 {
+    if world.lab.any(phone => phone.id == id) or rng.below(3) == 0 { continue }
+    world.lab.push(some_phone(edit rng, id, []))
+  }
+
+  for edit phone in world.lab {
+    if rng.below(8) > 0 { phone.systems = [0, 1, 2, 3] }
+  }
+
+  world.matrices = List.filled_by(8, at => some_plain_matrix(edit rng, "m{at}"))
+  world
 }
 
 fn quoted(values: [Int]) -> Text { json.encode(values.map(value => "{value}")) }
