@@ -5,14 +5,10 @@
    If the lab calls `maker` `brand`, then `{"same": "maker"}` does nothing, and the later rules choose
    the substitute. A phone that's `android` in the plan and `ios` in the lab keeps its runs, even if
    the platform is essential.
-2. **Should a plan never get more grids than it was written with?** Today it can. The grids
-   `a b c / 12 14 15 / de`, `d / 14 / de fr` and `b c d / 13 15 / fr` don't overlap, and come back as
-   four. In trials, 11 such grids became up to 17. Starting from the written grids as well, and
-   keeping the shorter list, would mend that, but it changes the rule for "greedily" below.
-3. **Will a matrix have 100,000 runs or more, with thousands of exclusions?** 10,000 runs with 3,000
+2. **Will a matrix have 100,000 runs or more, with thousands of exclusions?** 10,000 runs with 3,000
    exclusions took under 1 s. But 100,000 runs with 20,000 exclusions took 29 s, and
    README.md has another slow case. If that's real, the exclusions need an index by phone.
-4. **Should `--out FILE` be refused when standard error goes to the same file?** Today the plans
+3. **Should `--out FILE` be refused when standard error goes to the same file?** Today the plans
    replace that file, so the report is lost, and the exit code doesn't show it.
 
 ## Rules that must always hold
@@ -26,12 +22,17 @@
 7. My input files are never overwritten, and a refused plan writes nothing.
 8. If writing the plans or the report fails, the exit code isn't 0 or 1.
 9. A null never stands for "any". It's refused wherever it is.
+10. Written grids that stay complete and apart never come back as more grids. Those are a matrix's
+    own grid and its additions, after exclusions, substitutions and losses, without any that come to
+    nothing.
 
 ## Other rules
 - An exclusion wins over a special addition, and the report lists every added run that an exclusion
   removes. To keep such a run, narrow the exclusion.
 - "Greedily" means merging everything that can be merged along one axis, and then along the next, in
   the order of axes that leaves the fewest grids. It doesn't mean taking the largest grid first.
+- The written grids replace the greedy ones only if they all stay complete and apart, and are fewer.
+  They're then not merged any further.
 - Each matrix is converted by itself. Its exclusions don't apply to the others, and a run that two
   matrices want is in both plans. A matrix with no runs left is written with no grids.
 - Only the phone is ever substituted. Every phone of the lab is taken to support every language and
@@ -58,4 +59,5 @@
   the plan doesn't describe, an old phone that lacks an essential property, a preference for a
   property that no old phone states, and a `nearest` property that isn't a number.
 - A repeated preference is accepted, and changes nothing.
-- A plan's grids are listed largest first, and their values are sorted as text.
+- A plan's grids are listed largest first, and their values are sorted as text. Grids of one size
+  are in the order of their first runs.

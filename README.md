@@ -40,6 +40,10 @@ A run keeps its phone if the lab offers that phone with that system. Otherwise i
 best-ranked phone that matches the essential properties, has the system and isn't excluded for that
 run. If there's none, the run is lost.
 
+The runs are merged into grids greedily. But if a matrix's own grid and its additions are each still
+complete after exclusions, substitutions and losses, share no run, and make a shorter list, they're
+written instead.
+
 ## How far to trust it
 **Proved,** for each matrix, from the plan and the lab as they were read to the grids before they're
 written as JSON:
@@ -75,8 +79,8 @@ The proofs rely on Stet's libraries, for instance to tell whether two names are 
 Generated plans with several matrices are run through the command, and their grids, every line of
 their report and their exit code are compared with a separate model.
 
-The list of grids is found greedily, and isn't always the shortest possible. It can be longer than a
-matrix and its additions were, even if nothing is excluded.
+The list of grids isn't always the shortest possible. If the written grids overlap, or one of them is
+no longer complete, it can be longer than a matrix and its additions were.
 
 Time grows with runs times exclusions: 200,000 runs with 200 exclusions took under 1 s, and a million
 with 1,000 took 8 s and 350 MB. A run goes through the exclusions again for each substitute that it

@@ -48,6 +48,22 @@ pub fn Grid.size(self) -> Int {
   @devices.size * @systems.size * @languages.size * @orientations.size
 }
 
+// It stops at the first match, and doesn't store the runs.
+pub fn Grid.first_run_where(self, is_match: fn(Run) -> Bool) -> Run? {
+  for device in @devices {
+    for system in @systems {
+      for language in @languages {
+        for orientation in @orientations {
+          run = Run { device, system, language, orientation }
+          if is_match(run) { return run }
+        }
+      }
+    }
+  }
+
+  none
+}
+
 pub fn Grid.runs(self) -> Set<Run> {
   claim every run: Run { result.has(run) == @has(run) }
 

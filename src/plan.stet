@@ -3,6 +3,7 @@ import ./cover { times_run }
 import ./grid { Grid, Run }
 import ./matrix { Matrix }
 import ./phones { Lab, OldPhone, Rules }
+import ./plain
 
 pub data Plan { phones: Map<Text, OldPhone>, rules: Rules, matrices: List<Matrix> }
 
@@ -256,6 +257,9 @@ pub fn Plan.convert(self, matrix: Matrix, lab: Lab) -> Conversion {
   }
 
   outcomes = @place_all(matrix, lab)
-  grids = cover.cover(performed_runs(outcomes))
+  performed = performed_runs(outcomes)
+  greedy = cover.cover(performed)
+  written = [matrix.base] + matrix.additions
+  grids = plain.shorter_list(written, outcomes, performed, greedy.size) else greedy
   Conversion { matrix, outcomes, grids }
 }

@@ -1,4 +1,7 @@
+import ./grid { Axis }
 import ./helpers { grid_of, lab_of, names, pattern_of, properties_of, run_of }
+import ./input
+import ./worlds
 
 // The old phones are a, with a screen of 5, and b, with a screen of 6. Both run Android.
 fn converted(base: Str, lab: [Str], exclusions: [Str] = []) -> Conversion {
@@ -101,4 +104,37 @@ test "so do three that are still complete after an exclusion, a substitution and
       grid_of("b c n / 13 15 / fr / p"),
       grid_of("n / 14 / de fr / p"),
     ]
+}
+
+test "a written grid that comes to nothing isn't counted, even if it's the matrix's own" {
+  written: List<Str> = ["a b c / 12 14 15 / de / p", "b c d / 13 15 / fr / p", "d / 14 / de fr / p"]
+  nothing: Str = each("z / 12 / de / p", "a b / 12 13 / ja / p")
+  all = if each(false, true) { [nothing] + written } else { written + [nothing] }
+  expect regridded(all, four_phones, exclusions: ["/ / ja /"]) == written.map(text => grid_of(text))
+}
+
+test "written grids that are no fewer than the greedy ones don't replace them" {
+  greedy = [grid_of("a / 12 13 / de / p"), grid_of("b / 13 14 / de / p")]
+  expect regridded(["a / 12 / de / p", "a b / 13 / de / p", "b / 14 / de / p"], four_phones)
+    == greedy
+
+  // An L can be cut in two either way, and both plans get the same cut.
+  expect regridded(["a b / 12 / de / p", "a / 13 / de / p"], four_phones)
+    == regridded(["a / 12 13 / de / p", "b / 12 / de / p"], four_phones)
+}
+
+fn first_run(grid: Grid) -> List<Text> { Axis.all.map(axis => grid.values(axis).keys()[0]) }
+
+test "the grids are the greedy ones or fewer, and are in the same order either way" (seed: u64) {
+  world = worlds.some_plain_world(seed)
+  plan = input.read_plan(world.plan_json())
+  lab = input.read_lab(world.lab_json(), plan.rules)
+  for matrix in plan.matrices {
+    conversion = plan.convert(matrix, lab)
+    grids = conversion.grids
+    greedy = cover.cover(performed_runs(conversion.outcomes))
+    expect grids.size < greedy.size or "{grids}" == "{greedy}"
+    expect grids.all(grid => Axis.all.all(axis => grid.values(axis).keys().is_sorted()))
+    expect grids.map(grid => (-grid.size(), first_run(grid))).is_sorted()
+  }
 }
