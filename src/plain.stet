@@ -2,46 +2,107 @@
 //
 // It guesses what each written grid comes to, and then checks the guesses. That rules out most
 // matrices after a few lookups, where expanding them again would nearly double the time.
+part proofs/plain
+
+import ./cover { times_run }
 import ./grid { Axis, Grid, Run }
 import ./plan { Outcome }
 
 type Outcomes = Map<Run, Outcome>
 
-// An excluded run has no outcome.
+// Whether `run` is among those that a written grid comes to, after exclusions, substitutions and
+// losses. An excluded run has no outcome.
+spec fn comes_to(written: Grid, outcomes: Outcomes, run: Run) -> Bool {
+  any wanted, outcome in outcomes { written.has(wanted) and outcome.performed(wanted) == run }
+}
+
+spec fn share_no_run(grids: [Grid]) -> Bool {
+  every run: Run { times_run(grids, run) <= 1 }
+}
+
+// Whether each written grid comes to just the runs of the grid at its position in `after`, and no
+// two of those share a run.
+pub spec fn stay_plain(written: [Grid], outcomes: Outcomes, after: [Grid]) -> Bool {
+  after.size == written.size
+    and (every at, grid in after {
+      every run: Run { grid.has(run) == comes_to(written[at], outcomes, run) }
+    })
+    and share_no_run(after)
+}
+
+pub spec fn has_runs(grid: Grid) -> Bool {
+  any run: Run { grid.has(run) }
+}
+
 fn performed_for(wanted: Run, outcomes: Outcomes) -> Run? {
   (try outcomes.get(wanted)).performed(wanted)
 }
 
-// The lab's phones that perform `run` for any of these old phones.
-fn performers(run: Run, devices: Set<Text>, outcomes: Outcomes) -> List<Text> {
-  devices.filter_map(device => performed_for(Run { ..run, device }, outcomes)?.device)
+// The lab's phones that perform `run` for any of the written grid's phones.
+fn performers(run: Run, written: Grid, outcomes: Outcomes) -> Set<Text> {
+  claim if written.has(run) {
+    every device: Text {
+      result.has(device) == comes_to(written, outcomes, Run { ..run, device })
+    }
+  }
+
+  names =
+    written.devices.filter_map(device => performed_for(Run { ..run, device }, outcomes)?.device)
+  prove every name: Text {
+    names.has(name) == any device in written.devices {
+      performed_for(Run { ..run, device }, outcomes) == Run { ..run, device: name }
+    }
+  }
+
+  prove every wanted, outcome in outcomes {
+    if outcome.performed(wanted) is some(done) { Run { ..done, device: wanted.device } == wanted }
+  }
+
+  Set.of(names.sorted())
+}
+
+fn has_performer(run: Run, written: Grid, outcomes: Outcomes) -> Bool {
+  claim if written.has(run) { result == comes_to_any_phone(written, outcomes, run) }
+
+  found = performers(run, written, outcomes)
+  prove found.is_empty() or found.has(found.key_at(0))
+  not found.is_empty()
 }
 
 fn sorted_where(values: Set<Text>, is_kept: fn(Text) -> Bool) -> Set<Text> {
+  claim every value: Text { result.has(value) == (values.has(value) and is_kept(value)) }
+
   Set.of(values.keys().filter(is_kept).sorted())
 }
 
 // What `written` comes to if that's a complete grid, or none if it comes to nothing. All of a
 // complete grid's values can be found from one of its runs, by changing one axis at a time.
 fn guess(written: Grid, outcomes: Outcomes) -> Grid? {
+  claim is_good_guess(result, written, outcomes)
+
   run = try written.first_run_where(wanted => performed_for(wanted, outcomes) is not none)
-  Grid {
-    devices: Set.of(performers(run, written.devices, outcomes).sorted()),
+  grid = Grid {
+    devices: performers(run, written, outcomes),
     systems: sorted_where(written.systems, system => {
-      not performers(Run { ..run, system }, written.devices, outcomes).is_empty()
+      has_performer(Run { ..run, system }, written, outcomes)
     }),
     languages: sorted_where(written.languages, language => {
-      not performers(Run { ..run, language }, written.devices, outcomes).is_empty()
+      has_performer(Run { ..run, language }, written, outcomes)
     }),
     orientations: sorted_where(written.orientations, orientation => {
-      not performers(Run { ..run, orientation }, written.devices, outcomes).is_empty()
+      has_performer(Run { ..run, orientation }, written, outcomes)
     }),
   }
+
+  proof finds_a_good_guess(run, grid, written, outcomes)
+  grid
 }
 
 // Whether `guessed` has only runs that are performed, and all of those that `written` comes to. If
 // that's so of every guess, and no two share a run, then each has just its written grid's runs.
 fn fits(guessed: Grid, written: Grid, outcomes: Outcomes, performed: Set<Run>) -> Bool {
+  claim result == lies_between(guessed, written, outcomes, performed)
+
   if guessed.first_run_where(run => not performed.has(run)) is not none { return false }
   missed = written.first_run_where(wanted => {
     performed_for(wanted, outcomes) is some(run) and not guessed.has(run)
@@ -51,8 +112,13 @@ fn fits(guessed: Grid, written: Grid, outcomes: Outcomes, performed: Set<Run>) -
 }
 
 fn are_apart(grids: [Grid]) -> Bool {
+  claim result == share_no_run(grids)
+
   var seen = Set<Run>()
-  for grid in grids {
+  for at, grid in grids {
+    invariant share_no_run(grids[..at])
+    invariant every run: Run { seen.has(run) == (times_run(grids[..at], run) > 0) }
+
     runs = grid.runs()
     if runs.any(run => seen.has(run)) { return false }
     seen.add_all(runs)
@@ -68,8 +134,31 @@ pub fn shorter_list(
   performed: Set<Run>,
   to_beat: Int,
 ) -> List<Grid>? {
+  proved require is_all_from(written, outcomes, performed)
+  claim if result is some(shorter) {
+    shorter.size < to_beat and every run: Run { times_run(shorter, run) == Int(performed.has(run)) }
+  }
+
+  claim every after: List<Grid> {
+    if stay_plain(written, outcomes, after) {
+      (result?.size else to_beat) <= after.count(grid => has_runs(grid))
+    }
+  }
+
   guesses = written.map(grid => guess(grid, outcomes))
   var grids = guesses.filter_map(guessed => guessed)
+  prove every after: List<Grid> {
+    if stay_plain(written, outcomes, after) {
+      grids.size == after.count(grid => has_runs(grid))
+        and share_no_run(grids)
+        and all_fit(guesses, written, outcomes, performed)
+    }
+  } by {
+    if stay_plain(written, outcomes, after) {
+      plain_guesses_pass(guesses, written, outcomes, performed, after)
+    }
+  }
+
   if grids.size >= to_beat { return none }
 
   for at, guessed in guesses {
@@ -77,6 +166,11 @@ pub fn shorter_list(
   }
 
   if not are_apart(grids) { return none }
+
+  prove all_fit(guesses, written, outcomes, performed)
+  prove every run: Run { times_run(grids, run) == Int(performed.has(run)) } by {
+    fitting_guesses_cover(guesses, written, outcomes, performed, run)
+  }
 
   // As in the greedy list, ties go by the first run, and not by how the plan was written.
   grids.sort_by(grid => (-grid.size(), Axis.all.map(axis => copy grid.values(axis).key_at(0))))

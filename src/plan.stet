@@ -3,7 +3,7 @@ import ./cover { times_run }
 import ./grid { Grid, Run }
 import ./matrix { Matrix }
 import ./phones { Lab, OldPhone, Rules }
-import ./plain
+import ./plain { has_runs, stay_plain }
 
 pub data Plan { phones: Map<Text, OldPhone>, rules: Rules, matrices: List<Matrix> }
 
@@ -183,30 +183,6 @@ spec fn Plan.stands_in_for(self, lab: Lab, run: Run, wanted: Run) -> Bool {
     and (run.device == wanted.device or @matches_essentials(lab, wanted.device, run.device))
 }
 
-// Whether `run` is among those that a written grid comes to, after exclusions, substitutions and
-// losses. An excluded run has no outcome.
-spec fn comes_to(written: Grid, outcomes: Map<Run, Outcome>, run: Run) -> Bool {
-  any wanted, outcome in outcomes { written.has(wanted) and outcome.performed(wanted) == run }
-}
-
-// Whether each written grid comes to just the runs of the grid at its position in `after`, and no
-// two of those share a run.
-spec fn stay_plain(written: [Grid], outcomes: Map<Run, Outcome>, after: [Grid]) -> Bool {
-  after.size == written.size
-    and (every at, grid in after {
-      every run: Run { grid.has(run) == comes_to(written[at], outcomes, run) }
-    })
-    and every later in 0..after.size {
-      every at in 0..later {
-        every run: Run { not (after[at].has(run) and after[later].has(run)) }
-      }
-    }
-}
-
-spec fn has_runs(grid: Grid) -> Bool {
-  any run: Run { grid.has(run) }
-}
-
 pub fn Plan.convert(self, matrix: Matrix, lab: Lab) -> Conversion {
   proved require @describes_phones_of(matrix)
 
@@ -255,6 +231,10 @@ pub fn Plan.convert(self, matrix: Matrix, lab: Lab) -> Conversion {
       result.grids.size <= after.count(grid => has_runs(grid))
     }
   }
+
+  // The greedy list gives way only to a shorter one.
+  claim identical(result.grids, cover.cover(performed_runs(result.outcomes)))
+    or result.grids.size < cover.cover(performed_runs(result.outcomes)).size
 
   outcomes = @place_all(matrix, lab)
   performed = performed_runs(outcomes)

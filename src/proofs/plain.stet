@@ -1,0 +1,204 @@
+// Why the guesses are accepted whenever the written grids stay complete and apart, and why accepted
+// ones hold every run exactly once.
+part of plain
+
+spec fn is_all_from(written: [Grid], outcomes: Outcomes, performed: Set<Run>) -> Bool {
+  every run: Run {
+    performed.has(run) == any grid in written { comes_to(grid, outcomes, run) }
+  }
+}
+
+spec fn is_result(grid: Grid, written: Grid, outcomes: Outcomes) -> Bool {
+  every run: Run { grid.has(run) == comes_to(written, outcomes, run) }
+}
+
+spec fn is_good_guess(guessed: Grid?, written: Grid, outcomes: Outcomes) -> Bool {
+  if guessed is some(grid) {
+    has_runs(grid)
+      and (any run: Run { comes_to(written, outcomes, run) })
+      and every complete: Grid {
+        if is_result(complete, written, outcomes) { is_result(grid, written, outcomes) }
+      }
+  } else {
+    every run: Run { not comes_to(written, outcomes, run) }
+  }
+}
+
+spec fn lies_between(grid: Grid, written: Grid, outcomes: Outcomes, performed: Set<Run>) -> Bool {
+  (every run: Run {
+    if grid.has(run) { performed.has(run) }
+  })
+    and every run: Run {
+      if comes_to(written, outcomes, run) { grid.has(run) }
+    }
+}
+
+spec fn comes_to_any_phone(written: Grid, outcomes: Outcomes, run: Run) -> Bool {
+  any device: Text { comes_to(written, outcomes, Run { ..run, device }) }
+}
+
+// Whether `grid` has just the values that are found by changing one axis of `run` at a time.
+spec fn is_found_from(run: Run, grid: Grid, written: Grid, outcomes: Outcomes) -> Bool {
+  every value: Text {
+    grid.devices.has(value) == comes_to(written, outcomes, Run { ..run, device: value })
+      and grid.systems.has(value)
+        == (written.systems.has(value)
+          and comes_to_any_phone(written, outcomes, Run { ..run, system: value }))
+      and grid.languages.has(value)
+        == (written.languages.has(value)
+          and comes_to_any_phone(written, outcomes, Run { ..run, language: value }))
+      and grid.orientations.has(value)
+        == (written.orientations.has(value)
+          and comes_to_any_phone(written, outcomes, Run { ..run, orientation: value }))
+  }
+}
+
+proof fn finds_a_complete_grid(
+  run: Run,
+  grid: Grid,
+  written: Grid,
+  outcomes: Outcomes,
+  complete: Grid,
+) {
+  require comes_to(written, outcomes, run), is_found_from(run, grid, written, outcomes)
+  require is_result(complete, written, outcomes)
+  claim is_result(grid, written, outcomes)
+
+  prove every other: Run {
+    if complete.has(other) {
+      written.systems.has(other.system)
+        and written.languages.has(other.language)
+        and written.orientations.has(other.orientation)
+    }
+  }
+
+  prove complete.has(run)
+  prove every device: Text {
+    complete.devices.has(device) == complete.has(Run { ..run, device })
+  }
+
+  prove every device: Text { grid.devices.has(device) == complete.devices.has(device) }
+  prove every system: Text {
+    complete.systems.has(system) == comes_to(written, outcomes, Run { ..run, system })
+  }
+
+  prove every system: Text { grid.systems.has(system) == complete.systems.has(system) }
+  prove every language: Text {
+    complete.languages.has(language) == comes_to(written, outcomes, Run { ..run, language })
+  }
+
+  prove every language: Text {
+    grid.languages.has(language) == complete.languages.has(language)
+  }
+
+  prove every orientation: Text {
+    complete.orientations.has(orientation)
+      == comes_to(written, outcomes, Run { ..run, orientation })
+  }
+
+  prove every orientation: Text {
+    grid.orientations.has(orientation) == complete.orientations.has(orientation)
+  }
+}
+
+proof fn finds_a_good_guess(run: Run, grid: Grid, written: Grid, outcomes: Outcomes) {
+  require written.has(run), is_found_from(run, grid, written, outcomes)
+  require performed_for(run, outcomes) is not none
+  claim is_good_guess(grid, written, outcomes)
+
+  if performed_for(run, outcomes) is some(first) {
+    prove comes_to(written, outcomes, first)
+    prove first == Run { ..run, device: first.device }
+    prove comes_to_any_phone(written, outcomes, run)
+    prove grid.has(first)
+    prove is_found_from(first, grid, written, outcomes)
+    prove every complete: Grid {
+      if is_result(complete, written, outcomes) { is_result(grid, written, outcomes) }
+    } by {
+      if is_result(complete, written, outcomes) {
+        finds_a_complete_grid(first, grid, written, outcomes, complete)
+      }
+    }
+  }
+}
+
+spec fn are_good_guesses(guesses: [Grid?], written: [Grid], outcomes: Outcomes) -> Bool {
+  guesses.size == written.size
+    and every at, guessed in guesses { is_good_guess(guessed, written[at], outcomes) }
+}
+
+spec fn all_fit(
+  guesses: [Grid?],
+  written: [Grid],
+  outcomes: Outcomes,
+  performed: Set<Run>,
+) -> Bool {
+  guesses.size == written.size and every at, guessed in guesses {
+    if guessed is some(grid) { lies_between(grid, written[at], outcomes, performed) }
+  }
+}
+
+spec fn holds(guessed: Grid?, run: Run) -> Bool { guessed is some(grid) and grid.has(run) }
+
+proof fn empty_guesses_add_nothing(guesses: [Grid?], run: Run) {
+  claim times_run(guesses.filter_map(guessed => guessed), run)
+    == guesses.count(guessed => holds(guessed, run))
+}
+
+proof fn same_runs(guesses: [Grid?], after: [Grid], run: Run) {
+  require guesses.size == after.size
+  require every at, guessed in guesses { holds(guessed, run) == after[at].has(run) }
+  claim guesses.count(guessed => holds(guessed, run)) == times_run(after, run)
+}
+
+proof fn same_size(guesses: [Grid?], after: [Grid]) {
+  require guesses.size == after.size
+  require every at, guessed in guesses { (guessed is not none) == has_runs(after[at]) }
+  claim guesses.filter_map(guessed => guessed).size == after.count(grid => has_runs(grid))
+}
+
+proof fn plain_guesses_pass(
+  guesses: [Grid?],
+  written: [Grid],
+  outcomes: Outcomes,
+  performed: Set<Run>,
+  after: [Grid],
+) {
+  require are_good_guesses(guesses, written, outcomes), is_all_from(written, outcomes, performed)
+  require stay_plain(written, outcomes, after)
+  claim guesses.filter_map(guessed => guessed).size == after.count(grid => has_runs(grid))
+  claim share_no_run(guesses.filter_map(guessed => guessed))
+  claim all_fit(guesses, written, outcomes, performed)
+
+  prove every at, grid in after { is_result(grid, written[at], outcomes) }
+  prove every at, guessed in guesses {
+    every run: Run { holds(guessed, run) == after[at].has(run) }
+  }
+
+  same_size(guesses, after)
+  prove every run: Run {
+    times_run(guesses.filter_map(guessed => guessed), run) == times_run(after, run)
+  } by {
+    empty_guesses_add_nothing(guesses, run)
+    same_runs(guesses, after, run)
+  }
+}
+
+proof fn fitting_guesses_cover(
+  guesses: [Grid?],
+  written: [Grid],
+  outcomes: Outcomes,
+  performed: Set<Run>,
+  run: Run,
+) {
+  require are_good_guesses(guesses, written, outcomes), is_all_from(written, outcomes, performed)
+  require all_fit(guesses, written, outcomes, performed)
+  claim (times_run(guesses.filter_map(guessed => guessed), run) > 0) == performed.has(run)
+
+  empty_guesses_add_nothing(guesses, run)
+  prove every at, guessed in guesses {
+    if comes_to(written[at], outcomes, run) { holds(guessed, run) }
+  }
+
+  prove performed.has(run) == any guessed in guesses { holds(guessed, run) }
+}
