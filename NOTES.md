@@ -1,15 +1,7 @@
 # Notes
 
 ## Open questions
-1. **Should the report warn when the plan and the lab disagree about properties?** Today it doesn't.
-   If the lab calls `maker` `brand`, then `{"same": "maker"}` does nothing, and the later rules choose
-   the substitute. A phone that's `android` in the plan and `ios` in the lab keeps its runs, even if
-   the platform is essential.
-2. **Will a matrix have 100,000 runs or more, with thousands of exclusions?** 10,000 runs with 3,000
-   exclusions took under 1 s. But 100,000 runs with 20,000 exclusions took 29 s, and
-   README.md has another slow case. If that's real, the exclusions need an index by phone.
-3. **Should `--out FILE` be refused when standard error goes to the same file?** Today the plans
-   replace that file, so the report is lost, and the exit code doesn't show it.
+None.
 
 ## Rules that must always hold
 1. Every run that I want is in the new grids exactly once, on its own phone or its substitute,
@@ -38,6 +30,12 @@
 - Only the phone is ever substituted. Every phone of the lab is taken to support every language and
   orientation.
 - A phone in the lab with the same name is the same phone, whatever its properties say.
+- The report ends with warnings, each once for the whole plan. First come the preferred or essential
+  properties that no lab phone states, and then the essential properties to which the lab gives
+  another value on a phone of the same name. Leaving one unstated isn't disagreeing.
+- The warnings cover every phone that the plan describes, even one that no matrix uses, and a plan
+  with no matrices gets them too. They change neither the grids nor the exit code, unless they can't
+  be written.
 - Names and text are compared exactly, so "14" isn't "14.0", and the text "8" isn't the number 8.
 - A property's number is exact. One with over six decimal places, or beyond about nine trillion, is
   refused.

@@ -9,6 +9,8 @@ reports each substitution and any coverage that's gone.
 
 That writes [the new plans](examples/grids.json), one for each matrix, and prints
 [a report](examples/report.txt) on standard error. Without `--out`, the plans go to standard output.
+Don't send standard error to the `--out` file: the plans replace that file, so the report is lost,
+and the exit code doesn't show it.
 
 | Exit code | Meaning |
 |-|-|
