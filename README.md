@@ -46,6 +46,10 @@ The runs are merged into grids greedily. But if a matrix's own grid and its addi
 complete after exclusions, substitutions and losses, share no run, and make a shorter list, they're
 written instead.
 
+The report ends with a warning for each preferred or essential property that no phone of the lab
+states, and for each essential property to which the lab gives another value on a phone of the same
+name. That phone still keeps its runs. Warnings change neither the grids nor the exit code.
+
 ## How far to trust it
 **Proved,** for each matrix, from the plan and the lab as they were read to the grids before they're
 written as JSON:

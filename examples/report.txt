@@ -12,3 +12,4 @@ nightly: 27 runs wanted (5 kept, 20 moved, 2 lost), now 15 runs in 4 grids
       galaxy-fold / 13 / en / landscape, portrait
   No longer tested at all:
     devices: galaxy-fold, galaxy-s10, pixel-4
+warning: no phone in the lab states folds

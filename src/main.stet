@@ -7,6 +7,7 @@ import ./output
 import ./phones { Lab }
 import ./plan { Conversion, Plan }
 import ./report
+import ./warnings
 
 // Rewrites the test matrices in PLAN as complete grids that LAB can run. Substitutions and lost
 // coverage are reported on standard error, and the exit code is 1 if any run was lost.
@@ -62,8 +63,15 @@ fn write_plans(options: Options, text: Str) {
   io.save_or_print(options.out?.path(), add => add(text))
 }
 
+// `io.print_error` would ignore a failure.
+fn print_line(text: Str) {
+  if Stderr.write("{text}\n") is not :done {
+    fail Failure { exit: :report_failed, message: "couldn't write the report" }
+  }
+}
+
 fn print_reports(conversions: [Conversion], plan: Plan, lab: Lab) {
-  // It succeeds only if standard error took every matrix's report.
+  // It succeeds only if standard error took every matrix's report, and every warning.
   claim if succeeds {
     every conversion in conversions {
       any Stderr.write(bytes) returned :done {
@@ -72,12 +80,16 @@ fn print_reports(conversions: [Conversion], plan: Plan, lab: Lab) {
     }
   }
 
-  // `io.print_error` would ignore a failure.
-  for conversion in conversions {
-    if Stderr.write("{report.report(conversion, plan, lab)}\n") is not :done {
-      fail Failure { exit: :report_failed, message: "couldn't write the report" }
+  claim if succeeds {
+    every warning in warnings.warnings(plan, lab) {
+      any Stderr.write(bytes) returned :done { bytes == "{warning}\n".bytes }
     }
   }
+
+  claim if fails { fails Failure { exit: :report_failed, .. } }
+
+  for conversion in conversions { print_line(report.report(conversion, plan, lab)) }
+  for warning in warnings.warnings(plan, lab) { print_line(warning) }
 }
 
 spec fn loses_a_run(conversion: Conversion) -> Bool {

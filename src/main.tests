@@ -67,6 +67,8 @@ fn plan_using(devices: [Str]) -> Text {
   "\{\"phones\": \{{phones}}, \"matrices\": [{matrices.join(", ")}]}"
 }
 
+const folds_warning = "warning: no phone in the lab states folds\n"
+
 const kept_report = """
   1 run wanted (1 kept, 0 moved, 0 lost), now 1 run in 1 grid
   """
@@ -97,15 +99,39 @@ test "every matrix is reported, and a lost run in any of them makes the exit cod
       expect done.stdout.contains("\"m{at}\", \"grids\": [{if device == "a" { "\n" } else { "]" }}")
     }
 
-    expect done.stderr == expected
+    expect done.stderr == expected + folds_warning
     expect done.exit_code == Int(devices.has("b"))
   })
 }
 
-test "a plan with no matrices loses nothing" with scenarios {
+test "a plan with no matrices loses nothing, and still gets its warnings" with scenarios {
   with_tool(() => {
     write_file("plan", plan_using([]))
+    expect run_command("plan lab")
+      == CommandResult { exit_code: 0, stdout: "\{\"plans\": []}\n", stderr: folds_warning }
+
+    write_file("lab", folding_lab())
     expect run_command("plan lab") == CommandResult { exit_code: 0, stdout: "\{\"plans\": []}\n" }
+  })
+}
+
+test "a lab that describes phones differently is warned of, and nothing else changes"
+    with scenarios {
+  with_tool(() => {
+    write_file("lab", folding_lab().replace("maker", "brand"))
+    renamed = run_command("plan lab")
+    expect renamed.exit_code == 0
+    expect renamed.stderr.ends_with("\nwarning: no phone in the lab states maker\n")
+
+    write_file(
+      "lab",
+      folding_lab().replace(`"android", "maker": "google"`, `"ios", "maker": "google"`),
+    )
+    changed = run_command("plan lab")
+    expect changed.exit_code == 0 and changed.stdout.contains("pixel-7")
+    expect changed.stderr.ends_with(
+      "\nwarning: the plan and the lab disagree about platform on pixel-7\n"
+    )
   })
 }
 
@@ -171,12 +197,12 @@ test "plans that can't be written make the exit code 3" with scenarios {
   })
 }
 
-test "a failure to write any matrix's report is noticed" {
+test "a failure to write any matrix's report, or the warning after them, is noticed" {
   plan = input.read_plan(plan_using(["a", "b", "a"]))
   lab = input.read_lab(picky_lab, plan.rules)
   conversions = plan.matrices.map(matrix => plan.convert(matrix, lab))
 
-  for _ in 0..each(0..3) { Stderr.write.answer_next(:done) }
+  for _ in 0..each(0..4) { Stderr.write.answer_next(:done) }
   Stderr.write.answer_next(:failed(each(:full, :closed)))
   expect print_reports(conversions, plan, lab) fails Failure { exit: :report_failed, .. }
 }

@@ -5,7 +5,10 @@ import server/scenarios { CommandResult }
 import ./input
 import ./output
 import ./report
-import ./worlds { Lists, Matrix, Phone, Point, Rule, World, fields, some_plain_world, some_world }
+import ./warnings
+import ./worlds {
+  Lists, Matrix, Phone, Point, Property, Rule, World, fields, some_plain_world, some_world,
+}
 
 fn points_in(lists: Lists) -> List<Point> {
   var points = List<Point>()
@@ -272,6 +275,32 @@ fn report_lines(world: World, matrix: Matrix, grid_count: Int) -> List<Text> {
     + section("Excluded, but never listed (misspelled?):", unknown)
 }
 
+fn warning_lines(world: World) -> List<Text> {
+  var lines = List<Text>()
+  by_name = [Property.maker, :nfc, :os, :screen]
+  for property in by_name {
+    matters = world.essential.has(property)
+      or world.old_phones.any(phone => phone.essential.has(property))
+      or world.prefer.has(:same(property))
+      or (property is :screen and world.prefer.has(:nearest_screen))
+    if matters and world.lab.all(phone => not phone.stated.has(property)) {
+      lines.push("warning: no phone in the lab states {property.name}")
+    }
+  }
+
+  for phone in world.old_phones {
+    namesake = world.lab.first_where(other => other.id == phone.id) else continue
+    for property in by_name {
+      if not (world.essential + phone.essential).has(property) { continue }
+      if namesake.stated.get(property) is some(value) and value != phone.stated[property] {
+        lines.push("warning: the plan and the lab disagree about {property.name} on {phone.id}")
+      }
+    }
+  }
+
+  lines
+}
+
 fn expect_model_output(world: World, plans_json: Str, report_text: Str) {
   written = json.decode_strict<Written>(plans_json).plans
   expect written.map(each_plan => each_plan.name) == world.matrices.map(matrix => matrix.name)
@@ -283,7 +312,7 @@ fn expect_model_output(world: World, plans_json: Str, report_text: Str) {
     lines.append(report_lines(world, matrix, written[at].grids.size))
   }
 
-  expect expanded(report_text) == lines
+  expect expanded(report_text) == lines + warning_lines(world)
 }
 
 // main.tests calls this on what the whole command gives.
@@ -299,5 +328,9 @@ test "the written grids and the report are the model's" (seed: u64) {
   lab = input.read_lab(world.lab_json(), plan.rules)
   conversions = plan.matrices.map(matrix => plan.convert(matrix, lab))
   reports = conversions.map(conversion => report.report(conversion, plan, lab))
-  expect_model_output(world, output.plans_json(conversions), reports.join("\n"))
+  expect_model_output(
+    world,
+    output.plans_json(conversions),
+    (reports + warnings.warnings(plan, lab)).join("\n"),
+  )
 }

@@ -46,4 +46,10 @@ if [ -w /dev/full ]; then
   # The report is all that says that phone a was replaced, so losing it isn't a success.
   expect_exit 4 sh -c '"$PROGRAM" plan.json lab.json 2> /dev/full'
   cmp printed out
+
+  # Nor is losing a warning, even if it's all of the report.
+  echo '{"phones": {}, "rules": {"essential": ["os"]}, "matrices": []}' > warned.json
+  expect_exit 0 "$PROGRAM" warned.json lab.json
+  grep -qx 'warning: no phone in the lab states os' err
+  expect_exit 4 sh -c '"$PROGRAM" warned.json lab.json 2> /dev/full'
 fi

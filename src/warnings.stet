@@ -1,0 +1,110 @@
+// Points out where the lab describes phones differently from the plan, so that a rule may not work.
+import printf
+import ./phones { Lab }
+import ./plan { Plan }
+
+fn essential_or_preferred(old_plan: Plan) -> Set<Text> {
+  claim every property: Text {
+    result.has(property)
+      == (old_plan.rules.essential.has(property)
+        or old_plan.rules.prefer.has(:same(property))
+        or old_plan.rules.prefer.has(:nearest(property))
+        or any _, phone in old_plan.phones { phone.essential.has(property) })
+  }
+
+  var properties = copy old_plan.rules.essential
+  for _, phone in old_plan.phones {
+    invariant every property: Text {
+      properties.has(property)
+        == (old_plan.rules.essential.has(property) or any name, seen in old_plan.phones {
+          seen.essential.has(property) and not _rest.has(name)
+        })
+    }
+
+    properties.add_all(phone.essential)
+  }
+
+  properties.extend(old_plan.rules.prefer.map(preference => {
+    (:same(property) | :nearest(property)) = preference
+    property
+  }))
+
+  properties
+}
+
+fn unstated(old_plan: Plan, lab: Lab) -> Set<Text> {
+  claim every property: Text {
+    result.has(property)
+      == (essential_or_preferred(old_plan).has(property)
+        and every _, phone in lab.phones { not phone.properties.has(property) })
+  }
+
+  var stated = Set<Text>()
+  for _, phone in lab.phones {
+    invariant every property: Text {
+      stated.has(property)
+        == any name, seen in lab.phones { seen.properties.has(property) and not _rest.has(name) }
+    }
+
+    stated.extend(phone.properties.keys())
+  }
+
+  essential_or_preferred(old_plan).difference(stated)
+}
+
+spec fn disagree(old_plan: Plan, lab: Lab, name: Text, property: Text) -> Bool {
+  old_plan.phones.get(name) is some(phone)
+    and lab.phones.get(name) is some(namesake)
+    and (old_plan.rules.essential.has(property) or phone.essential.has(property))
+    and namesake.properties.has(property)
+    and namesake.properties.get(property) != phone.properties.get(property)
+}
+
+// Each phone and essential property to which the lab's phone of that name gives another value.
+fn disagreements(old_plan: Plan, lab: Lab) -> Set<(Text, Text)> {
+  claim every name: Text {
+    every property: Text {
+      result.has((name, property)) == disagree(old_plan, lab, name, property)
+    }
+  }
+
+  var found = Set<(Text, Text)>()
+  for name, phone in old_plan.phones {
+    invariant every seen: Text {
+      every property: Text {
+        found.has((seen, property))
+          == (disagree(old_plan, lab, seen, property) and not _rest.has(seen))
+      }
+    }
+
+    namesake = lab.phones.get(name) else continue
+    differing = old_plan.rules.essential_for(phone).filter(property => {
+      namesake.properties.get(property) is some(value) and phone.properties.get(property) != value
+    })
+
+    prove every property: Text {
+      differing.has(property) == disagree(old_plan, lab, name, property)
+    }
+
+    pairs = differing.map(property => (name, property))
+    prove every property in differing { pairs.has((name, property)) }
+    prove every pair in pairs { pair.0 == name and differing.has(pair.1) }
+    found.extend(pairs)
+  }
+
+  found
+}
+
+pub fn warnings(old_plan: Plan, lab: Lab) -> List<Text> {
+  var lines = List<Text>()
+  for property in unstated(old_plan, lab).keys().sorted() {
+    lines.push("warning: no phone in the lab states {property}")
+  }
+
+  for (name, property) in disagreements(old_plan, lab).keys().sorted() {
+    lines.push("warning: the plan and the lab disagree about {property} on {name}")
+  }
+
+  // Names come from the files, and mustn't add a line or steer the terminal.
+  lines.map(line => printf.replace_control_chars(line))
+}

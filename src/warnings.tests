@@ -1,0 +1,63 @@
+import ./helpers { lab_of, names, properties_of }
+import ./phones { OldPhone, Rules }
+
+// Each old phone is a name, its properties and its own essential ones, as in "a / nfc=true / nfc".
+fn warned(rules: Rules, old_phones: [Str], lab: [Str]) -> List<Text> {
+  described = Map.of(old_phones, text => {
+    [name, properties, essential] = text.split('/').list() else panic("a phone has three parts")
+    (
+      "{name.trim()}",
+      OldPhone { properties: properties_of(properties), essential: names(essential) },
+    )
+  })
+
+  warnings(Plan { phones: described, rules, matrices: [] }, lab_of(lab))
+}
+
+test "a property that matters and that no lab phone states is warned of once, in order" {
+  rules = Rules {
+    essential: names("os"),
+    prefer: [:nearest("screen"), :same("maker"), :same("os")],
+  }
+
+  old_phones: [Str] = ["a / os=ios maker=x screen=6 color=red /", "b / os=ios NFC=true / NFC os"]
+  expect warned(rules, old_phones, []) == ["NFC", "maker", "os", "screen"].map(
+    property => "warning: no phone in the lab states {property}"
+  )
+  expect warned(rules, old_phones, ["x / / os=ios brand=x", "y / / screen=5 NFC=false"])
+    == ["warning: no phone in the lab states maker"]
+}
+
+test "disagreements come last, by phone and then by property" {
+  expect warned(
+    Rules { essential: names("os"), prefer: [:same("zoom")] },
+    ["9 / os=ios nfc=true zoom=2 / nfc", "10 / os=ios /"],
+    ["9 / / os=android nfc=false", "10 / / os=android"],
+  )
+    == [
+      "warning: no phone in the lab states zoom",
+      "warning: the plan and the lab disagree about os on 10",
+      "warning: the plan and the lab disagree about nfc on 9",
+      "warning: the plan and the lab disagree about os on 9",
+    ]
+}
+
+test "only another value of a property that's essential for that phone is a disagreement" {
+  expect warned(
+    Rules { essential: names("os"), prefer: [:same("maker")] },
+    ["a / os=ios maker=x nfc=true /", "b / os=ios nfc=true screen=6.10 / nfc screen"],
+    ["a / / maker=y nfc=false", "b / / os=ios nfc=true screen=6.1", "c / / os=android"],
+  ).is_empty()
+}
+
+test "a name can't add a line to the warnings" {
+  expect warned(
+    Rules { essential: names("os"), prefer: [:same("x\r\ny")] },
+    ["a\nb / os=ios /"],
+    ["a\nb / / os=android"],
+  )
+    == [
+      "warning: no phone in the lab states x\u{fffd}\u{fffd}y",
+      "warning: the plan and the lab disagree about os on a\u{fffd}b",
+    ]
+}
