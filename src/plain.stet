@@ -64,9 +64,7 @@ fn performers(run: Run, written: Grid, outcomes: Outcomes) -> Set<Text> {
 fn has_performer(run: Run, written: Grid, outcomes: Outcomes) -> Bool {
   claim if written.has(run) { result == comes_to_any_phone(written, outcomes, run) }
 
-  found = performers(run, written, outcomes)
-  prove found.is_empty() or found.has(found.key_at(0))
-  not found.is_empty()
+  not performers(run, written, outcomes).is_empty()
 }
 
 fn sorted_where(values: Set<Text>, is_kept: fn(Text) -> Bool) -> Set<Text> {

@@ -64,20 +64,11 @@ proof fn finds_a_complete_grid(
   require is_result(complete, written, outcomes)
   claim is_result(grid, written, outcomes)
 
-  prove every other: Run {
-    if complete.has(other) {
-      written.systems.has(other.system)
-        and written.languages.has(other.language)
-        and written.orientations.has(other.orientation)
-    }
-  }
-
   prove complete.has(run)
   prove every device: Text {
     complete.devices.has(device) == complete.has(Run { ..run, device })
   }
 
-  prove every device: Text { grid.devices.has(device) == complete.devices.has(device) }
   prove every system: Text {
     complete.systems.has(system) == comes_to(written, outcomes, Run { ..run, system })
   }
@@ -108,10 +99,8 @@ proof fn finds_a_good_guess(run: Run, grid: Grid, written: Grid, outcomes: Outco
 
   if performed_for(run, outcomes) is some(first) {
     prove comes_to(written, outcomes, first)
-    prove first == Run { ..run, device: first.device }
     prove comes_to_any_phone(written, outcomes, run)
     prove grid.has(first)
-    prove is_found_from(first, grid, written, outcomes)
     prove every complete: Grid {
       if is_result(complete, written, outcomes) { is_result(grid, written, outcomes) }
     } by {
@@ -145,12 +134,6 @@ proof fn empty_guesses_add_nothing(guesses: [Grid?], run: Run) {
     == guesses.count(guessed => holds(guessed, run))
 }
 
-proof fn same_runs(guesses: [Grid?], after: [Grid], run: Run) {
-  require guesses.size == after.size
-  require every at, guessed in guesses { holds(guessed, run) == after[at].has(run) }
-  claim guesses.count(guessed => holds(guessed, run)) == times_run(after, run)
-}
-
 proof fn same_size(guesses: [Grid?], after: [Grid]) {
   require guesses.size == after.size
   require every at, guessed in guesses { (guessed is not none) == has_runs(after[at]) }
@@ -180,7 +163,6 @@ proof fn plain_guesses_pass(
     times_run(guesses.filter_map(guessed => guessed), run) == times_run(after, run)
   } by {
     empty_guesses_add_nothing(guesses, run)
-    same_runs(guesses, after, run)
   }
 }
 
@@ -196,9 +178,4 @@ proof fn fitting_guesses_cover(
   claim (times_run(guesses.filter_map(guessed => guessed), run) > 0) == performed.has(run)
 
   empty_guesses_add_nothing(guesses, run)
-  prove every at, guessed in guesses {
-    if comes_to(written[at], outcomes, run) { holds(guessed, run) }
-  }
-
-  prove performed.has(run) == any guessed in guesses { holds(guessed, run) }
 }
