@@ -135,6 +135,59 @@ test "a lab that describes phones differently is warned of, and nothing else cha
   })
 }
 
+const two_makers = `
+  {"phones": {"a": {"properties": {"os": "android", "maker": "x"}},
+              "b": {"properties": {"os": "android", "maker": "y"}}},
+   "rules": {"essential": ["os"], "prefer": [{"same": "maker"}]},
+   "matrices": [{"name": "m", "devices": ["a", "b"], "systems": ["12", "13"],
+                 "languages": ["en"], "orientations": ["portrait"]}]}
+  `
+
+test "a warning explains why two phones fell onto one substitute" with scenarios {
+  with_tool(() => {
+    write_file("plan", two_makers)
+    write_file(
+      "lab",
+      `
+        {"phones": {"c": {"systems": ["12", "13"], "properties": {"os": "android", "brand": "y"}},
+                    "d": {"systems": ["12", "13"], "properties": {"os": "android", "brand": "x"}}}}
+        `,
+    )
+
+    done = run_command("plan lab")
+    expect done.exit_code == 0 and done.stdout.contains(`"devices": ["c"],`)
+    expect done.stderr.lines() == [
+      "m: 4 runs wanted (0 kept, 4 moved, 0 lost), now 2 runs in 1 grid",
+      "  Substitutions:",
+      "    a -> c: 2 of 2 runs",
+      "    b -> c: 2 of 2 runs, 2 merged with what c already runs",
+      "  No longer tested at all:",
+      "    devices: a, b",
+      "warning: no phone in the lab states maker",
+    ]
+  })
+}
+
+test "a phone that the lab disagrees about keeps its runs" with scenarios {
+  with_tool(() => {
+    write_file("plan", two_makers)
+    write_file(
+      "lab",
+      `
+        {"phones": {"a": {"systems": ["12", "13"], "properties": {"os": "ios", "maker": "x"}},
+                    "b": {"systems": ["12", "13"], "properties": {"os": "android", "maker": "y"}}}}
+        `,
+    )
+
+    done = run_command("plan lab")
+    expect done.exit_code == 0 and done.stdout.contains(`"devices": ["a", "b"],`)
+    expect done.stderr.lines() == [
+      "m: 4 runs wanted (4 kept, 0 moved, 0 lost), now 4 runs in 1 grid",
+      "warning: the plan and the lab disagree about os on a",
+    ]
+  })
+}
+
 test "the command's grids, report and exit code are the model's" (seed: u64) with scenarios {
   world = worlds.some_world(seed)
   with_tool(() => {
