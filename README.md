@@ -59,16 +59,18 @@ written as JSON:
   the run, by the preferences and then the lab's order. Only the phone changes.
 - The grids hold each kept or moved run exactly once, and nothing else.
 - No run in the grids is excluded, or needs a phone or a system that the lab lacks.
+- Written grids that stay complete and apart never come back as more grids, not counting those that
+  come to nothing. The greedy list gives way only to a shorter one.
 - Finding the grids for an accepted plan never stops with an internal error. That leaves out running
   out of memory or stack, and a grid of 2^63 runs.
 
 **Proved of the report,** up to where it's turned into text: which runs moved to each substitute and
 how many of them were merged, which were lost for each reason, which values are no longer tested,
-and which additions were overruled.
+which additions were overruled, and which properties and phones are warned of.
 
 **Proved of the command:**
-- If a conversion ends with 0 or 1, every matrix was converted, and writing the plans and every
-  report succeeded. The code is 1 exactly when a matrix lost a run.
+- If a conversion ends with 0 or 1, every matrix was converted, and writing the plans, every report
+  and every warning succeeded. The code is 1 exactly when a matrix lost a run.
 - It writes no file but the one that `--out` names, and only after it has accepted both inputs and
   found that this file is neither of them.
 
@@ -77,9 +79,9 @@ The proofs rely on Stet's libraries, for instance to tell whether two names are 
 **Only tested:**
 - Reading the JSON, with its refusals and the axes that an addition leaves out.
 - That the JSON that's written holds all of the grids.
-- The report's text, its first line's counts and its list of possible misspellings, and that making
-  it never stops with an internal error.
-- That the grids are few, largest first and sorted, and that none is empty.
+- The report's text, its first line's counts and its list of possible misspellings, the warnings'
+  text and order, and that making them never stops with an internal error.
+- That the greedy grids are few, that grids are largest first and sorted, and that none is empty.
 - That `--out` holds the old plans or the new ones after a crash or a disk failure.
 
 Generated plans with several matrices are run through the command, and their grids, every line of
@@ -91,3 +93,4 @@ no longer complete, it can be longer than a matrix and its additions were.
 Time grows with runs times exclusions: 200,000 runs with 200 exclusions took under 1 s, and a million
 with 1,000 took 8 s and 350 MB. A run goes through the exclusions again for each substitute that it
 tries, so 200,000 runs took 12 s when 200 exclusions ruled out all 200 lab phones for half of them.
+Checking written grids that turn out to be fewer added 1 s and 100 MB to a million runs.
