@@ -45,6 +45,8 @@ pub fn Grid.has(self, run: Run) -> Bool {
 }
 
 pub fn Grid.size(self) -> Int {
+  claim result >= 0
+
   @devices.size * @systems.size * @languages.size * @orientations.size
 }
 

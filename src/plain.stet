@@ -125,6 +125,20 @@ fn are_apart(grids: [Grid]) -> Bool {
   true
 }
 
+fn first_run(grid: Grid) -> List<Text> {
+  Axis.all.filter_map(axis => grid.values(axis).keys().first())
+}
+
+// As in the greedy list, ties go by the first run, and not by how the plan was written.
+fn largest_first(grids: [Grid]) -> List<Grid> {
+  claim result.size == grids.size
+  claim every run: Run { times_run(result, run) == times_run(grids, run) }
+
+  var sorted = grids.sorted_by(grid => first_run(grid))
+  sorted.sort_by_int(grid => -grid.size())
+  sorted
+}
+
 // What the written grids come to, if they stay complete and apart and are fewer than `to_beat`.
 pub fn shorter_list(
   written: [Grid],
@@ -144,7 +158,7 @@ pub fn shorter_list(
   }
 
   guesses = written.map(grid => guess(grid, outcomes))
-  var grids = guesses.filter_map(guessed => guessed)
+  grids = guesses.filter_map(guessed => guessed)
   prove every after: List<Grid> {
     if stay_plain(written, outcomes, after) {
       grids.size == after.count(grid => has_runs(grid))
@@ -170,7 +184,5 @@ pub fn shorter_list(
     fitting_guesses_cover(guesses, written, outcomes, performed, run)
   }
 
-  // As in the greedy list, ties go by the first run, and not by how the plan was written.
-  grids.sort_by(grid => (-grid.size(), Axis.all.map(axis => copy grid.values(axis).key_at(0))))
-  grids
+  largest_first(grids)
 }
