@@ -179,7 +179,6 @@ pub fn shorter_list(
 
   if not are_apart(grids) { return none }
 
-  prove all_fit(guesses, written, outcomes, performed)
   prove every run: Run { times_run(grids, run) == Int(performed.has(run)) } by {
     fitting_guesses_cover(guesses, written, outcomes, performed, run)
   }

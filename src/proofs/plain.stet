@@ -99,7 +99,6 @@ proof fn finds_a_good_guess(run: Run, grid: Grid, written: Grid, outcomes: Outco
 
   if performed_for(run, outcomes) is some(first) {
     prove comes_to(written, outcomes, first)
-    prove comes_to_any_phone(written, outcomes, run)
     prove grid.has(first)
     prove every complete: Grid {
       if is_result(complete, written, outcomes) { is_result(grid, written, outcomes) }
