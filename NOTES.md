@@ -4,19 +4,22 @@
 None.
 
 ## Rules that must always hold
-1. Every run that I want is in the new grids exactly once, on its own phone or its substitute,
-   unless it's reported as lost.
-2. No run that I excluded is in the new grids, not even by way of a substitute.
+1. Every run that I want is in the new grids exactly once, on its own phone or its substitute and on
+   its own system or a stand-in, unless it's reported as lost.
+2. No run that I excluded is in the new grids, not even by way of a substitute or a stand-in.
 3. The grids hold nothing that I didn't ask for, and no phone or system that the lab doesn't offer.
 4. A substitute always matches the properties that I marked essential.
-5. A run is reported as lost when no phone qualifies for it, and only then.
+5. A run is reported as lost when no phone can take it on its system or on a stand-in, and only then.
 6. A phone that the lab has is kept. Otherwise I get the qualifying phone that my rules rank first.
 7. My input files are never overwritten, and a refused plan writes nothing.
 8. If writing the plans or the report fails, the exit code isn't 0 or 1.
 9. A null never stands for "any". It's refused wherever it is.
 10. Written grids that stay complete and apart never come back as more grids. Those are a matrix's
     own grid and its additions, after exclusions, substitutions and losses, without any that come to
-    nothing.
+    nothing. That also holds when their systems change.
+11. Allowing stand-ins changes only runs that would have been lost.
+12. A system is replaced only by one of its stand-ins, and never if it's exact. Language and
+    orientation never change.
 
 ## Other rules
 - An exclusion wins over a special addition, and the report lists every added run that an exclusion
@@ -27,9 +30,18 @@ None.
   They're then not merged any further.
 - Each matrix is converted by itself. Its exclusions don't apply to the others, and a run that two
   matrices want is in both plans. A matrix with no runs left is written with no grids.
-- Only the phone is ever substituted. Every phone of the lab is taken to support every language and
-  orientation.
-- A phone in the lab with the same name is the same phone, whatever its properties say.
+- Every phone of the lab is taken to support every language and orientation.
+- A phone in the lab with the same name is the same phone, whatever its properties say. So it's the
+  first to be tried with stand-ins, even if it wouldn't qualify as a substitute.
+- A version's numbers are ASCII digits, of any length, and leading zeros don't count. So "16.04" and
+  "16.4" are equal versions, and "v16", "16." and "+16" aren't versions. Equal versions go in text
+  order among the older ones too.
+- A run that changes system is listed under "Changed systems" alone, even if its phone changes too.
+  It's merged if the same run is performed for one that keeps its system, or for one that the matrix
+  lists earlier, whichever line of the report that one is on.
+- A lost run is "excluded with every system that could stand in" whenever its own phone or a
+  qualifying one has a stand-in for it, even if it was excluded on its own system too. A run on an
+  exact system never has that reason.
 - The report ends with warnings, each once for the whole plan. First come the preferred or essential
   properties that no lab phone states, and then the essential properties to which the lab gives
   another value on a phone of the same name. Leaving one unstated isn't disagreeing.
@@ -37,6 +49,7 @@ None.
   with no matrices gets them too. They change neither the grids nor the exit code, unless they can't
   be written.
 - Names and text are compared exactly, so "14" isn't "14.0", and the text "8" isn't the number 8.
+  That goes for `instead`, `exact_systems` and exclusions too. Only `same_major` reads versions.
 - A property's number is exact. One with over six decimal places, or beyond about nine trillion, is
   refused.
 - A lab phone that doesn't state an essential property doesn't qualify. One that doesn't state a
@@ -51,11 +64,15 @@ None.
 - If standard error is closed, or its reader leaves before the report is written, the exit code is 4.
   Sending the report to /dev/null isn't a failure.
 - A value that only an exclusion names is reported as a possible misspelling, and isn't refused,
-  since old plans often exclude things that are long gone.
+  since old plans often exclude things that are long gone. A phone of the lab isn't reported, and
+  nor is a system of the lab that's a stand-in for one that the matrix lists, even an exact one.
 - These are refused: an unknown field, a name that's repeated in a list, an empty list or a blank
   name on an axis, an exclusion or addition with no axis, two matrices with one name, a phone that
   the plan doesn't describe, an old phone that lacks an essential property, a preference for a
   property that no old phone states, and a `nearest` property that isn't a number.
+- So are an empty list, or a blank or repeated name, in `instead` or `exact_systems`, a system as its
+  own stand-in, and an exact system that neither its matrix nor an addition lists. `"systems": {}`
+  and `"instead": {}` are accepted, and change nothing.
 - A repeated preference is accepted, and changes nothing.
 - A plan's grids are listed largest first, and their values are sorted as text. Grids of one size
   are in the order of their first runs.
