@@ -4,6 +4,7 @@ import ./grid { Grid }
 import ./matrix { Matrix, Pattern }
 import ./phones { Lab, OldPhone, Properties, Rules }
 import ./plan { Plan }
+import ./systems { SystemRules }
 
 pub data Invalid { reason: Text }
 
@@ -31,7 +32,10 @@ data WrittenMatrix {
   orientations: Names,
   exclude: List<WrittenException> = [],
   add: List<WrittenException> = [],
+  exact_systems: Names?,
 }
+
+WrittenMatrix is Json { null_is_none = false }
 
 data WrittenPlan is Json {
   phones: Map<Text, OldPhone>,
@@ -69,6 +73,7 @@ fn WrittenMatrix.matrix(self) -> Matrix {
     },
     additions: @add.map(addition => addition.grid(self)),
     exclusions: @exclude.map(exclusion => exclusion.pattern()),
+    exact_systems: @exact_systems else Set(),
   }
 }
 
@@ -94,6 +99,35 @@ fn check_matrices(plan: Plan) {
       if not plan.phones.has(device) {
         fail Invalid { reason: "matrix {matrix.name} uses {device}, which isn't among the phones" }
       }
+    }
+  }
+}
+
+fn check_exact_systems(plan: Plan) {
+  for at, matrix in plan.matrices {
+    listed = matrix.listed(:system)
+    for index, system in matrix.exact_systems.keys() {
+      if not listed.has(system) {
+        place = "matrices[{at}].exact_systems[{index}]"
+        fail Invalid { reason: "{place}: neither the matrix nor its additions list {system}" }
+      }
+    }
+  }
+}
+
+fn check_stand_ins(rules: SystemRules) {
+  place = "rules.systems.instead"
+  for system, stand_ins in rules.instead {
+    if system.is_blank() {
+      fail Invalid { reason: "{place}: a system's name can't be blank" }
+    }
+
+    if Names.of(stand_ins) is none {
+      fail Invalid { reason: "{place}.{system}: needs at least one value, and no blank ones" }
+    }
+
+    if stand_ins.position(system) is some(at) {
+      fail Invalid { reason: "{place}.{system}[{at}]: a system can't stand in for itself" }
     }
   }
 }
@@ -134,6 +168,8 @@ pub fn read_plan(text: Str) -> Plan {
   plan = Plan { phones, rules, matrices: matrices.map(written => written.matrix()) }
   check_matrices(plan)
   check_properties(plan)
+  check_stand_ins(plan.rules.systems)
+  check_exact_systems(plan)
   plan
 }
 

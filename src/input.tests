@@ -88,6 +88,63 @@ test "a plan that contradicts itself is refused" {
   expect refusal(`"matrices": [`, `"matrices": [` + twin + ",") == "two matrices are named smoke"
 }
 
+// The sample, with these rules for systems, and these exact ones. Only its addition lists 15.
+fn with_systems(rules: Str, exact: Str = `["14"]`) -> Text {
+  sample
+    .replace(`"rules": {`, "\"rules\": \{\"systems\": {rules}, ")
+    .replace(`"add": [{`, "\"exact_systems\": {exact}, \"add\": [\{\"systems\": [\"15\"], ")
+}
+
+test "the rules for systems are read, and may name systems that no matrix has" {
+  plan =
+    read_plan(with_systems(`{"instead": {"1": ["3", "2"]}, "same_major": true}`, `["15", "13"]`))
+  expect plan.rules.systems.same_major and plan.rules.systems.instead["1"].keys() == ["3", "2"]
+  expect plan.matrices[0].exact_systems == names("13 15")
+
+  empty = each(`{}`, `{"instead": {}}`, `{"same_major": false}`)
+  expect read_plan(with_systems(empty)).rules == read_plan(sample).rules
+}
+
+fn systems_refusal(rules: Str, exact: Str = `["14"]`) -> Text {
+  _ = read_plan(with_systems(rules, exact)) catch e { return e.reason }
+  "accepted"
+}
+
+test "malformed rules for systems are refused, with the place" {
+  expect systems_refusal("null") == "rules.systems: is null"
+  expect systems_refusal(`{"same_major": null}`) == "rules.systems.same_major: is null"
+  expect systems_refusal(`{"instead": null}`) == "rules.systems.instead: is null"
+  expect systems_refusal(`{"same_minor": true}`)
+    == "rules.systems.same_minor: line 6: same_minor isn't allowed here. Did you mean same_major?"
+}
+
+test "a malformed list of stand-ins is refused, with the place" {
+  (listed, reason) = each(
+    (`"1.5": null`, ".1.5: is null"),
+    (`"1.5": [null]`, ".1.5[0]: is null"),
+    (`"1.5": []`, ".1.5: needs at least one value, and no blank ones"),
+    (`"1.5": ["2", " "]`, ".1.5: needs at least one value, and no blank ones"),
+    (`"1.5": ["2", "2"]`, ".1.5[1]: appears twice"),
+    (`"1.5": ["2"], "1.5": ["3"]`, ".1.5: appears twice"),
+    (`"1.5": ["2", "1.5"]`, ".1.5[1]: a system can't stand in for itself"),
+    (`" ": ["2"]`, ": a system's name can't be blank"),
+  )
+
+  expect systems_refusal("\{\"instead\": \{{listed}}}") == "rules.systems.instead{reason}"
+}
+
+test "a malformed list of exact systems is refused, with the place" {
+  (exact, reason) = each(
+    ("null", ": is null"),
+    ("[]", ": needs at least one value, and no blank ones"),
+    (`[""]`, ": needs at least one value, and no blank ones"),
+    (`["14", "14"]`, "[1]: appears twice"),
+    (`["14", "15.0"]`, "[1]: neither the matrix nor its additions list 15.0"),
+  )
+
+  expect systems_refusal("\{}", exact) == "matrices[0].exact_systems{reason}"
+}
+
 test "a lab is read, and checked against the plan's rules" {
   text = `{"phones": {"x": {"systems": ["13", "14"], "properties": {"screen": "big"}}}}`
   expect read_lab(text, Rules {}) == lab_of(["x / 13 14 / screen=big"])

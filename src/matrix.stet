@@ -33,7 +33,13 @@ pub fn Pattern.matches(self, run: Run) -> Bool {
     and allows(@orientations, run.orientation)
 }
 
-pub data Matrix { name: Text, base: Grid, additions: List<Grid>, exclusions: List<Pattern> }
+pub data Matrix {
+  name: Text,
+  base: Grid,
+  additions: List<Grid>,
+  exclusions: List<Pattern>,
+  exact_systems: Set<Text> = Set(),  // Runs on these never change system.
+}
 
 // The values that the matrix or one of its additions lists.
 pub fn Matrix.listed(self, axis: Axis) -> Set<Text> {

@@ -2,6 +2,7 @@
 part proofs/phones
 
 import json { Json }
+import ./systems { SystemRules }
 
 // Exact, so that 6.0 and 6.2 are equally near to 6.1.
 pub type Number = Decimal(6)
@@ -21,7 +22,11 @@ pub data Lab is Json { phones: Map<Text, LabPhone> }
 pub type Preference = same(Text) | nearest(Text)
 
 // A preference only breaks the ties that earlier ones leave.
-pub data Rules { essential: Set<Text> = Set(), prefer: List<Preference> = [] }
+pub data Rules {
+  essential: Set<Text> = Set(),
+  prefer: List<Preference> = [],
+  systems: SystemRules = SystemRules {},
+}
 
 pub fn Rules.essential_for(self, phone: OldPhone) -> Set<Text> { @essential.union(phone.essential) }
 
