@@ -34,6 +34,12 @@ pub fn Lab.offers(self, device: Text, system: Text) -> Bool {
   @phones.get(device) is some(phone) and phone.systems.has(system)
 }
 
+pub fn Lab.systems(self) -> Set<Text> {
+  var systems = Set<Text>()
+  for _, phone in @phones { systems.add_all(phone.systems) }
+  systems
+}
+
 // A property that either phone doesn't state isn't known to match.
 fn agree_on(property: Text, phone: OldPhone, other: LabPhone) -> Bool {
   phone.properties.get(property) is some(value) and other.properties.get(property) == value

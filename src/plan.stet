@@ -8,10 +8,11 @@ import ./plain { has_runs, stay_plain }
 pub data Plan { phones: Map<Text, OldPhone>, rules: Rules, matrices: List<Matrix> }
 
 // Why a run was lost.
-pub type Loss = no_match | no_system | all_excluded
+pub type Loss = no_match | no_system | all_excluded | stand_ins_excluded
 
-// What became of a wanted run. `moved` holds the name of the substitute.
-pub type Outcome = kept | moved(Text) | lost(Loss)
+// What became of a wanted run. `moved` holds the name of the substitute. A run that's `changed` is
+// performed on a stand-in for its system, by its own phone or a substitute.
+pub type Outcome = kept | moved(Text) | changed(device: Text, system: Text) | lost(Loss)
 
 pub data Conversion { matrix: Matrix, outcomes: Map<Run, Outcome>, grids: List<Grid> }
 
@@ -24,6 +25,7 @@ pub fn Outcome.performed(self, wanted: Run) -> Run? {
   match self {
     :kept => wanted
     :moved(device) => on_device(wanted, device)
+    :changed(device, system) => Run { ..wanted, device, system }
     :lost(_) => none
   }
 }
@@ -72,6 +74,7 @@ spec fn Plan.explains(self, lab: Lab, run: Run, loss: Loss) -> Bool {
     :no_match => not is_matched
     :no_system => is_matched and not has_system
     :all_excluded => has_system
+    :stand_ins_excluded => true
   }
 }
 
@@ -80,6 +83,7 @@ spec fn Plan.is_fair(self, matrix: Matrix, lab: Lab, run: Run, outcome: Outcome)
   match outcome {
     :kept => is_offered
     :moved(device) => not is_offered and @is_best_substitute(matrix, lab, run, device)
+    :changed(_, _) => not is_offered
     :lost(loss) => not is_offered
       and @explains(lab, run, loss)
       and every device: Text { not @may_substitute(matrix, lab, run, device) }
@@ -115,6 +119,53 @@ fn place(run: Run, ranking: [Text], matrix: Matrix, lab: Lab) -> Outcome {
   :lost(loss)
 }
 
+fn best_stand_in(run: Run, device: Text, stand_ins: [Text], matrix: Matrix, lab: Lab) -> Text? {
+  phone = try lab.phones.get(device)
+  stand_ins.first_where(system => {
+    phone.systems.has(system) and not matrix.excludes(Run { ..run, device, system })
+  })
+}
+
+fn offers_any(lab: Lab, device: Text, systems: [Text]) -> Bool {
+  lab.phones.get(device) is some(phone) and systems.any(system => phone.systems.has(system))
+}
+
+// What becomes of a run that can't stay on its own system, where `loss` says why it can't.
+fn place_on_stand_in(
+  run: Run,
+  loss: Loss,
+  ranking: [Text],
+  stand_ins: [Text],
+  matrix: Matrix,
+  lab: Lab,
+) -> Outcome {
+  if stand_ins.is_empty() or matrix.exact_systems.has(run.system) { return :lost(loss) }
+
+  if best_stand_in(run, run.device, stand_ins, matrix, lab) is some(system) {
+    return :changed(run.device, system)
+  }
+
+  for device in ranking {
+    if best_stand_in(run, device, stand_ins, matrix, lab) is some(system) {
+      return :changed(device, system)
+    }
+  }
+
+  is_offered = offers_any(lab, run.device, stand_ins)
+    or ranking.any(device => offers_any(lab, device, stand_ins))
+  :lost(if is_offered { :stand_ins_excluded } else { loss })
+}
+
+// The stand-ins for each system that the matrix lists, best first.
+pub fn Plan.stand_ins(self, matrix: Matrix, lab: Lab) -> Map<Text, List<Text>> {
+  // Only `same_major` needs the lab's systems, and a large lab has many to collect.
+  offered = if @rules.systems.same_major { lab.systems() } else { Set() }
+  Map.of(
+    matrix.listed(:system).keys(),
+    system => (system, @rules.systems.stand_ins(system, offered)),
+  )
+}
+
 pub spec fn Plan.describes_phones_of(self, matrix: Matrix) -> Bool {
   every run: Run {
     if matrix.wants(run) { @phones.has(run.device) }
@@ -127,6 +178,7 @@ fn Plan.place_all(self, matrix: Matrix, lab: Lab) -> Map<Run, Outcome> {
   claim every run, outcome in result { @is_fair(matrix, lab, run, outcome) }
 
   var rankings = Map<Text, List<Text>>(), outcomes = Map<Run, Outcome>()
+  stand_ins = @stand_ins(matrix, lab)
   wanted = matrix.wanted_runs()
   for run in wanted {
     invariant every each: Run {
@@ -153,7 +205,11 @@ fn Plan.place_all(self, matrix: Matrix, lab: Lab) -> Map<Run, Outcome> {
     }
 
     ranking = rankings[run.device]
-    outcome = place(run, ranking, matrix, lab)
+    var outcome = place(run, ranking, matrix, lab)
+    if outcome is :lost(loss) {
+      outcome = place_on_stand_in(run, loss, ranking, stand_ins[run.system], matrix, lab)
+    }
+
     prove every device: Text {
       ranking.has(device) == @matches_essentials(lab, run.device, device)
     }

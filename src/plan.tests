@@ -1,15 +1,18 @@
 import ./grid { Axis }
 import ./helpers { grid_of, lab_of, names, pattern_of, properties_of, run_of }
 import ./input
+import ./systems { SystemRules }
 import ./worlds
 
-// The old phones are a, with a screen of 5, and b, with a screen of 6. Both run Android.
-fn converted(base: Str, lab: [Str], exclusions: [Str] = []) -> Conversion {
+// The old phones are a, with a screen of 5, and b, with a screen of 6. Both run Android. Any
+// version may stand in for another with the same first number.
+fn converted(base: Str, lab: [Str], exclusions: [Str] = [], exact: Str = "") -> Conversion {
   matrix = Matrix {
     name: "smoke",
     base: grid_of(base),
     additions: [],
     exclusions: exclusions.map(text => pattern_of(text)),
+    exact_systems: names(exact),
   }
 
   plan = Plan {
@@ -17,7 +20,11 @@ fn converted(base: Str, lab: [Str], exclusions: [Str] = []) -> Conversion {
       ("a", OldPhone { properties: properties_of("os=android screen=5") }),
       ("b", OldPhone { properties: properties_of("os=android screen=6") }),
     ]),
-    rules: Rules { essential: names("os"), prefer: [:nearest("screen")] },
+    rules: Rules {
+      essential: names("os"),
+      prefer: [:nearest("screen")],
+      systems: SystemRules { same_major: true },
+    },
     matrices: [matrix],
   }
 
@@ -61,6 +68,62 @@ test "a run that no phone qualifies for is lost, with the reason" {
   expect converted(base, [near, far], exclusions: ["far / / /"]).outcomes[run]
     == :lost(:all_excluded)
   expect converted(base, [near]).grids.is_empty()
+}
+
+test "a run changes system only if no phone can take it on its own" {
+  expect converted("a / 14 15 / en / p", [far, "a / 14.0 15.1 /"]).outcomes.values()
+    == [:moved("far"), :changed("a", "15.1")]
+}
+
+test "a run that would be lost, for whatever reason, is tried on its own phone first" {
+  lab: List<Str> =
+    each([], ["x / 13.0 / os=android screen=5"], ["x / 13 13.0 / os=android screen=5"])
+  expect converted("a / 13 / en / p", lab + ["a / 13.9 / os=ios"], exclusions: [
+    "x / 13 / /",
+  ]).outcomes.values() == [:changed("a", "13.9")]
+}
+
+test "the best phone with a stand-in gets the run, even if a worse one has a nearer system" {
+  lab: [Str] = [
+    "x / 13.1 / os=ios screen=5",
+    "y / 13.1 / os=android screen=8",
+    "z / 13.3 13.2 / os=android screen=6",
+  ]
+
+  expect converted("a / 13 / en / p", lab).outcomes.values() == [:changed("z", "13.2")]
+}
+
+test "exclusions are matched against the run as it would be performed" {
+  conversion = converted("a / 13.4 / ar de en ja / p", ["a / 13.2 13.6 /", near], exclusions: [
+    "/ 13.6 / ar ja /", "a / 13.2 / ja /", "near / 13.4 / /",
+  ])
+
+  expect conversion.outcomes.values()
+    == [:changed("a", "13.2"), :changed("a", "13.6"), :changed("a", "13.6"), :changed("near", "13")]
+}
+
+test "an exact system never changes, though it may stand in for another" {
+  expect converted("a / 13 13.1 14.1 / en / p", [far], exact: "13 14.1").outcomes.values()
+    == [:moved("far"), :changed("far", "13"), :lost(:no_system)]
+}
+
+test "a run that's still lost keeps its reason, unless only exclusions kept it from a stand-in" {
+  (lab, loss): (Str, Loss) = each(
+    ("x / 13 13.1 / os=ios", :no_match),
+    ("x / 14 / os=android", :no_system),
+    ("x / 13 / os=android", :all_excluded),
+    ("a / 13.1 / os=ios", :stand_ins_excluded),
+    ("x / 13.1 / os=android", :stand_ins_excluded),
+    ("x / 13 13.1 / os=android", :stand_ins_excluded),
+  )
+
+  expect converted("a / 13 / en / p", [lab], exclusions: ["x / / /", "/ 13.1 / /"]).outcomes
+      .values()
+    == [:lost(loss)]
+}
+
+test "runs that become the same by changing system are performed once" {
+  expect converted("a b / 13 13.1 13.2 / en / p", [near]).grids == [grid_of("near / 13 / en / p")]
 }
 
 // The grids for a matrix that's written as these, of which the first is its own. Each old phone is

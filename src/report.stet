@@ -19,7 +19,7 @@ type Changes {
 
 spec fn Changes.lists(self, phone: Text, outcome: Outcome, run: Run) -> Bool {
   match outcome {
-    :kept => false
+    :kept | :changed(_, _) => false
     :moved(device) => @substitutions.get((phone, device)) is some(listed) and listed.runs.has(run)
     :lost(loss) => @losses.get((phone, loss)) is some(runs) and runs.has(run)
   }
@@ -56,7 +56,9 @@ fn changes_in(conversion: Conversion) -> Changes {
     every outcome: Outcome {
       every run: Run {
         result.lists(phone, outcome, run)
-          == (outcome is not :kept and run.device == phone and outcomes.get(run) == outcome)
+          == (outcome is :moved(_) | :lost(_)
+            and run.device == phone
+            and outcomes.get(run) == outcome)
       }
     }
   }
@@ -81,7 +83,7 @@ fn changes_in(conversion: Conversion) -> Changes {
       every fate: Outcome {
         every seen: Run {
           changes.lists(phone, fate, seen)
-            == (fate is not :kept
+            == (fate is :moved(_) | :lost(_)
               and seen.device == phone
               and outcomes.get(seen) == fate
               and not _rest.has(seen))
@@ -109,7 +111,7 @@ fn changes_in(conversion: Conversion) -> Changes {
 
     changes.wanted_by_device.increment(run.device)
     match outcome {
-      :kept => {}
+      :kept | :changed(_, _) => {}
       :moved(device) => {
         edit substitution =
           changes.substitutions.get_or_insert((run.device, device), Substitution {})
@@ -143,7 +145,7 @@ fn section(title: Str, lines: [Text]) -> List<Text> {
 fn summary_line(conversion: Conversion) -> Text {
   outcomes = conversion.outcomes
   kept = outcomes.count((_, outcome) => outcome is :kept).with_commas()
-  moved = outcomes.count((_, outcome) => outcome is :moved(_)).with_commas()
+  moved = outcomes.count((_, outcome) => outcome is :moved(_) | :changed(_, _)).with_commas()
   lost = conversion.lost_count().with_commas()
   performed = conversion.grids.sum(grid => grid.size())
   grids = conversion.grids.size.with_noun("grid", "grids")
@@ -169,9 +171,10 @@ fn substitution_lines(changes: Changes) -> List<Text> {
 }
 
 table explanation(loss: Loss) -> Str {
-  :no_match     => "no phone in the lab qualifies"
-  :no_system    => "no phone that qualifies has the system"
-  :all_excluded => "excluded on every phone that qualifies and has the system"
+  :no_match           => "no phone in the lab qualifies"
+  :no_system          => "no phone that qualifies has the system"
+  :all_excluded       => "excluded on every phone that qualifies and has the system"
+  :stand_ins_excluded => "excluded with every system that could stand in"
 }
 
 fn loss_lines(changes: Changes, old_plan: Plan) -> List<Text> {
