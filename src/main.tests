@@ -1,5 +1,8 @@
 // These tests run the real main on a simulated machine.
+import json
 import server/scenarios { CommandResult, check_all_or_nothing, read_file, run_command, write_file }
+import ./grid { Grid }
+import ./helpers { grid_of, lab_of }
 import ./model
 import ./worlds
 
@@ -185,6 +188,121 @@ test "a phone that the lab disagrees about keeps its runs" with scenarios {
       "m: 4 runs wanted (4 kept, 0 moved, 0 lost), now 4 runs in 1 grid",
       "warning: the plan and the lab disagree about os on a",
     ]
+  })
+}
+
+// Converts matrices of phone a, in portrait, with these rules for systems. Each matrix is given by
+// its other fields, and each phone of the lab as in `helpers.lab_of`.
+fn run_with_stand_ins(systems: Str, matrices: [Str], lab: [Str]) -> CommandResult {
+  phones = `"phones": {"a": {"properties": {"form": "phone", "maker": "x"}}}`
+  rules = `"essential": ["form"], "prefer": [{"same": "maker"}], "systems": ` + systems
+  listed =
+    matrices.map(fields => `{"devices": ["a"], "orientations": ["portrait"], ` + fields + "}")
+  write_file("plan", "\{{phones}, \"rules\": \{{rules}}, \"matrices\": [{listed.join(", ")}]}")
+  write_file("lab", json.encode(lab_of(lab)))
+  run_command("plan lab")
+}
+
+data NewPlan { grids: List<Grid> }
+data NewPlans is json.Json { plans: List<NewPlan> }
+
+// Each of `plans` is a plan's grids, with commas between them, and without their orientation.
+fn expect_plans(done: CommandResult, exit_code: Int, plans: [Str], reported: Str) {
+  expect done.exit_code == exit_code and done.stderr.contains(reported)
+  expect json.decode<NewPlans>(done.stdout).plans.map(written => written.grids)
+    == plans.map(grids => grids.split(',').map(text => grid_of("{text} / portrait")))
+}
+
+const same_major = `{"same_major": true}`
+
+test "each system gives way to its nearest version, and the exit code is 0" with scenarios {
+  with_tool(() => {
+    done = run_with_stand_ins(
+      same_major,
+      [`"name": "m", "systems": ["14", "15.7", "16.9"], "languages": ["en"]`],
+      ["a / 14.1 14.0 15.2 15.5 16.8 16.11 16.10 17.0 / form=phone"],
+    )
+
+    expect_plans(done, 0, ["a / 14.0 15.5 16.10 / en"], "a / 16.9 -> a / 16.10: 1 of 1 run\n")
+  })
+}
+
+test "another phone comes before another system, and then the run's own phone does" with scenarios {
+  with_tool(() => {
+    addition = `"add": [{"systems": ["17.2"], "languages": ["de"]}]`
+    done = run_with_stand_ins(
+      same_major,
+      [`"name": "m", "systems": ["16.4", "17.2"], "languages": ["en"], ` + addition],
+      ["t / 16.4 17.2 / form=tablet", "c / 16.4 17.3 / form=phone", "a / 16.5 17.6 / form=phone"],
+    )
+
+    expect_plans(
+      done,
+      0,
+      ["a / 17.6 / de en, c / 16.4 / en"],
+      "a / 17.2 -> a / 17.6: 2 of 2 runs\n",
+    )
+  })
+}
+
+test "the best phone gets the first that it has of the systems in `instead`" with scenarios {
+  with_tool(() => {
+    done = run_with_stand_ins(
+      `{"instead": {"10": ["11"], "11": ["9", "13", "12"]}, "same_major": true}`,
+      [`"name": "m", "systems": ["10", "11", "17-beta"], "languages": ["en"]`],
+      ["d / 9 13 / form=phone maker=y", "c / 11.1 12 13 17 / form=phone maker=x"],
+    )
+
+    expect_plans(done, 1, ["c / 13 / en"], "(0 kept, 1 moved, 2 lost)")
+  })
+}
+
+test "a run that's excluded on every stand-in is lost, with that reason" with scenarios {
+  with_tool(() => {
+    done = run_with_stand_ins(
+      same_major,
+      [
+        `
+          "name": "m", "systems": ["16.4"], "languages": ["ar", "de", "en", "ja"],
+          "exclude": [{"systems": ["16.6"], "languages": ["ar", "ja"]},
+                      {"devices": ["c"], "languages": ["ja"]}]
+          `,
+      ],
+      ["t / 16.5 / form=tablet", "c / 16.2 16.6 / form=phone"],
+    )
+
+    reason = "a: 1 run, excluded with every system that could stand in"
+    expect_plans(done, 1, ["c / 16.6 / de en, c / 16.2 / ar"], reason)
+  })
+}
+
+test "a system is exact only in the matrix that says so, which has to list it" with scenarios {
+  with_tool(() => {
+    axes = `"systems": ["15.0", "16.4"], "languages": ["en"], `
+    lab: [Str] = ["a / 15.8 16.6 / form=phone"]
+    done = run_with_stand_ins(
+      same_major,
+      [axes + `"name": "release", "exact_systems": ["15.0"]`, axes + `"name": "nightly"`],
+      lab,
+    )
+
+    reason = "a: 1 run, no phone that qualifies has the system"
+    expect_plans(done, 1, ["a / 16.6 / en", "a / 15.8 16.6 / en"], reason)
+    expect run_with_stand_ins(same_major, [axes + `"name": "m", "exact_systems": ["15"]`], lab)
+      == refused("plan: matrices[0].exact_systems[0]: neither the matrix nor its additions list 15")
+  })
+}
+
+test "runs that change to a system that's wanted anyway are merged" with scenarios {
+  with_tool(() => {
+    done = run_with_stand_ins(
+      same_major,
+      [`"name": "m", "systems": ["16.4", "16.6"], "languages": ["de", "en"]`],
+      ["c / 16.6 / form=phone"],
+    )
+
+    line = "a / 16.4 -> c / 16.6: 2 of 2 runs, 2 merged with what c already runs"
+    expect_plans(done, 0, ["c / 16.6 / de en"], line)
   })
 }
 

@@ -6,8 +6,8 @@ import ./matrix { Matrix }
 import ./phones { Lab }
 import ./plan { Conversion, Loss, Outcome, Plan }
 
-// The runs of one old phone that moved to one substitute. A run is merged if the substitute was
-// already going to perform it, so that two wanted runs have become one.
+// The runs of one old phone that moved to one substitute, or from one system to one stand-in. A run
+// is merged if it was already going to be performed, so that two wanted runs have become one.
 type Substitution { runs: Set<Run> = Set(), merged_count: Int = 0 }
 
 // Both maps' keys begin with the old phone.
@@ -128,6 +128,39 @@ fn changes_in(conversion: Conversion) -> Changes {
   changes
 }
 
+// A phone, and a system on it.
+data Setup { device: Text, system: Text }
+
+fn setup_of(run: Run) -> Setup { Setup { device: run.device, system: run.system } }
+
+fn runs_on_their_own_system(outcomes: Map<Run, Outcome>) -> Set<Run> {
+  Set.of(outcomes.filter_map((wanted, outcome) => {
+    if outcome is :changed(_, _) { none } else { outcome.performed(wanted) }
+  }))
+}
+
+// The runs that changed system, by where they were wanted and where they're performed.
+fn system_changes(outcomes: Map<Run, Outcome>) -> Map<(Setup, Setup), Substitution> {
+  var changes = Map<(Setup, Setup), Substitution>()
+  if not outcomes.any((_, outcome) => outcome is :changed(_, _)) { return changes }
+
+  var performed = runs_on_their_own_system(outcomes)
+  for run, outcome in outcomes {
+    :changed(device, system) = outcome else continue
+    edit change = changes.get_or_insert((setup_of(run), Setup { device, system }), Substitution {})
+    change.runs.add(run)
+    if not performed.add(Run { ..run, device, system }) { change.merged_count += 1 }
+  }
+
+  changes
+}
+
+fn wanted_by_setup(outcomes: Map<Run, Outcome>) -> Map<Setup, Int> {
+  var counts = Map<Setup, Int>()
+  for run, _ in outcomes { counts.increment(setup_of(run)) }
+  counts
+}
+
 fn runs_text(count: Int) -> Text { count.with_noun("run", "runs") }
 
 fn grid_text(grid: Grid) -> Text {
@@ -153,18 +186,35 @@ fn summary_line(conversion: Conversion) -> Text {
   "{conversion.matrix.name}: {before}, now {runs_text(performed)} in {grids}"
 }
 
+// `device` took these runs, out of `wanted`. They're listed unless it took them all.
+fn Substitution.lines(self, title: Str, device: Str, wanted: Int) -> List<Text> {
+  var line = "{title}: {@runs.size.with_commas()} of {runs_text(wanted)}"
+  if @merged_count > 0 {
+    line += ", {@merged_count.with_commas()} merged with what {device} already runs"
+  }
+
+  if @runs.size < wanted { [line] + indented(grid_lines(@runs)) } else { [line] }
+}
+
 fn substitution_lines(changes: Changes) -> List<Text> {
   var lines = List<Text>()
   for (replaced, device), substitution in changes.substitutions {
-    moved = substitution.runs.size
     wanted = changes.wanted_by_device[replaced]
-    var line = "{replaced} -> {device}: {moved.with_commas()} of {runs_text(wanted)}"
-    if substitution.merged_count > 0 {
-      line += ", {substitution.merged_count.with_commas()} merged with what {device} already runs"
-    }
+    lines.append(substitution.lines("{replaced} -> {device}", device, wanted))
+  }
 
-    lines.push(line)
-    if moved < wanted { lines.append(indented(grid_lines(substitution.runs))) }
+  lines
+}
+
+fn system_change_lines(outcomes: Map<Run, Outcome>) -> List<Text> {
+  changes = system_changes(outcomes)
+  if changes.is_empty() { return [] }
+
+  wanted = wanted_by_setup(outcomes)
+  var lines = List<Text>()
+  for (from, to), change in changes {
+    title = "{from.device} / {from.system} -> {to.device} / {to.system}"
+    lines.append(change.lines(title, to.device, wanted[from]))
   }
 
   lines
@@ -229,6 +279,7 @@ fn unknown_value_lines(matrix: Matrix, lab: Lab) -> List<Text> {
 pub fn report(conversion: Conversion, old_plan: Plan, lab: Lab) -> Text {
   changes = changes_in(conversion)
   details = section("Substitutions", substitution_lines(changes))
+    + section("Changed systems", system_change_lines(conversion.outcomes))
     + section("Lost runs", loss_lines(changes, old_plan))
     + section("No longer tested at all", vanished_lines(conversion))
     + section(

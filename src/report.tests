@@ -2,9 +2,11 @@ import ./helpers { grid_of, lab_of, names, pattern_of, run_of }
 import ./input
 import ./matrix { Matrix }
 import ./phones { OldPhone, Rules }
+import ./systems { SystemRules }
 import ./worlds
 
-// Phone a is wanted on two systems and in two languages, and any phone may stand in for it.
+// Phone a is wanted on two systems and in two languages, and any phone may stand in for it. Any
+// version may stand in for another with the same first number.
 fn report_lines(
   lab: [Str],
   exclusions: [Str] = [],
@@ -20,7 +22,7 @@ fn report_lines(
 
   old_plan = Plan {
     phones: Map.of_pairs([("a", OldPhone { properties: Map() })]),
-    rules: Rules {},
+    rules: Rules { systems: SystemRules { same_major: true } },
     matrices: [matrix],
   }
 
@@ -48,6 +50,47 @@ test "lost runs are listed by their reason, with the values that are no longer t
     "    devices: a",
     "    systems: 13",
     "    languages: de",
+  ]
+}
+
+test "changed systems follow the substitutions, and a replaced system is no longer tested" {
+  expect report_lines(["x / 13 14.1 14.2 /"], exclusions: ["x / 14.1 / de /"])[..10] == [
+    "m: 4 runs wanted (0 kept, 4 moved, 0 lost), now 4 runs in 2 grids",
+    "  Substitutions:",
+    "    a -> x: 2 of 4 runs",
+    "      a / 13 / de, en / p",
+    "  Changed systems:",
+    "    a / 14 -> x / 14.2: 1 of 2 runs",
+    "      a / 14 / de / p",
+    "    a / 14 -> x / 14.1: 1 of 2 runs",
+    "      a / 14 / en / p",
+    "  No longer tested at all:",
+  ]
+
+  expect report_lines(["a / 13 14.1 /"])[1..] == [
+    "  Changed systems:",
+    "    a / 14 -> a / 14.1: 2 of 2 runs",
+    "  No longer tested at all:",
+    "    systems: 14",
+  ]
+}
+
+test "a changed run is merged with one that keeps its system, even one that's listed later" {
+  expect report_lines(["a / 13 14.1 /"], additions: ["a / 14.1 / en / p"])[1..3] == [
+    "  Changed systems:",
+    "    a / 14 -> a / 14.1: 2 of 2 runs, 1 merged with what a already runs",
+  ]
+
+  lines = report_lines(["x / 14.1 /"], additions: ["a / 14.1 / en / p"])
+  expect lines[2] == "    a -> x: 1 of 5 runs"
+  expect lines[5] == "    a / 14 -> x / 14.1: 2 of 2 runs, 1 merged with what x already runs"
+}
+
+test "of two changed runs that become the same, the one that the matrix lists later is merged" {
+  additions: [Str] = ["a / 14.2 / fr / p", "a / 14 / fr / p"]
+  expect report_lines(["a / 13 14.1 /"], additions: additions)[2..4] == [
+    "    a / 14 -> a / 14.1: 3 of 3 runs, 1 merged with what a already runs",
+    "    a / 14.2 -> a / 14.1: 1 of 1 run",
   ]
 }
 
