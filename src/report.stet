@@ -262,8 +262,15 @@ fn vanished_lines(conversion: Conversion) -> List<Text> {
   Axis.all.filter_map(axis => values_line(axis, vanished_values(conversion, axis)))
 }
 
+// The lab's systems that are stand-ins for those that the matrix lists.
+fn offered_stand_ins(matrix: Matrix, old_plan: Plan, lab: Lab) -> Set<Text> {
+  var systems = Set<Text>()
+  for _, stand_ins in old_plan.stand_ins(matrix, lab) { systems.extend(stand_ins) }
+  systems.filter(system => lab.phones.any((_, phone) => phone.systems.has(system)))
+}
+
 // A misspelled value in an exclusion would let its runs through, so unknown ones are pointed out.
-fn unknown_value_lines(matrix: Matrix, lab: Lab) -> List<Text> {
+fn unknown_value_lines(matrix: Matrix, old_plan: Plan, lab: Lab) -> List<Text> {
   Axis.all.filter_map(axis => {
     var unknown = Set<Text>()
     for exclusion in matrix.exclusions {
@@ -272,6 +279,7 @@ fn unknown_value_lines(matrix: Matrix, lab: Lab) -> List<Text> {
 
     unknown.remove_all(matrix.listed(axis))
     if axis is :device { unknown.retain(device => not lab.phones.has(device)) }
+    if axis is :system { unknown.remove_all(offered_stand_ins(matrix, old_plan, lab)) }
     values_line(axis, unknown)
   })
 }
@@ -288,7 +296,7 @@ pub fn report(conversion: Conversion, old_plan: Plan, lab: Lab) -> Text {
     )
     + section(
       "Excluded, but never listed (misspelled?)",
-      unknown_value_lines(conversion.matrix, lab),
+      unknown_value_lines(conversion.matrix, old_plan, lab),
     )
 
   // Names come from the files, and mustn't add a line or steer the terminal.

@@ -131,6 +131,12 @@ test "a value that only an exclusion names is pointed out, unless it's a phone o
     == ["  Excluded, but never listed (misspelled?):", "    devices: aa", "    languages: dee"]
 }
 
+test "nor is a system of the lab that's a stand-in for one that the matrix or an addition lists" {
+  lab: [Str] = ["a / 13 14 15 /", "x / 14.1 15.1 16.1 /"]
+  expect report_lines(lab, ["/ 14.1 14.2 15.1 16.1 / /"], additions: ["a / 15 / en / p"])[1..]
+    == ["  Excluded, but never listed (misspelled?):", "    systems: 14.2, 16.1"]
+}
+
 test "a name can't add a line to the report" {
   expect report_lines(["a / 13 14 /"], name: "m\n  Lost runs:").size == 1
 }
