@@ -38,34 +38,21 @@ fn performed_for(wanted: Run, outcomes: Outcomes) -> Run? {
   (try outcomes.get(wanted)).performed(wanted)
 }
 
-// The lab's phones that perform `run` for any of the written grid's phones.
-fn performers(run: Run, written: Grid, outcomes: Outcomes) -> Set<Text> {
-  claim if written.has(run) {
-    every device: Text {
-      result.has(device) == comes_to(written, outcomes, Run { ..run, device })
-    }
-  }
-
-  names =
-    written.devices.filter_map(device => performed_for(Run { ..run, device }, outcomes)?.device)
-  prove every name: Text {
-    names.has(name) == any device in written.devices {
-      performed_for(Run { ..run, device }, outcomes) == Run { ..run, device: name }
-    }
-  }
-
-  prove every wanted, outcome in outcomes {
-    if outcome.performed(wanted) is some(done) { Run { ..done, device: wanted.device } == wanted }
-  }
-
-  Set.of(names.sorted())
+// What the written grid comes to in the language and orientation of `run`. A run's phone and system
+// may both change, so it takes all of the grid's phones and systems to find that.
+fn layer(run: Run, written: Grid, outcomes: Outcomes) -> List<Run> {
+  written.devices.keys().flat_map(device => {
+    written.systems.filter_map(system => performed_for(Run { ..run, device, system }, outcomes))
+  })
 }
 
-fn has_performer(run: Run, written: Grid, outcomes: Outcomes) -> Bool {
-  claim if written.has(run) { result == comes_to_any_phone(written, outcomes, run) }
-
-  not performers(run, written, outcomes).is_empty()
+fn has_layer(run: Run, written: Grid, outcomes: Outcomes) -> Bool {
+  written.devices.any(device => written.systems.any(system => {
+    performed_for(Run { ..run, device, system }, outcomes) is not none
+  }))
 }
+
+fn sorted_set(values: [Text]) -> Set<Text> { Set.of(Set.of(values).keys().sorted()) }
 
 fn sorted_where(values: Set<Text>, is_kept: fn(Text) -> Bool) -> Set<Text> {
   claim every value: Text { result.has(value) == (values.has(value) and is_kept(value)) }
@@ -73,22 +60,21 @@ fn sorted_where(values: Set<Text>, is_kept: fn(Text) -> Bool) -> Set<Text> {
   Set.of(values.keys().filter(is_kept).sorted())
 }
 
-// What `written` comes to if that's a complete grid, or none if it comes to nothing. All of a
-// complete grid's values can be found from one of its runs, by changing one axis at a time.
+// What `written` comes to if that's a complete grid, or none if it comes to nothing. One layer of a
+// complete grid has all of its phones and systems, and its other values are those that have layers.
 fn guess(written: Grid, outcomes: Outcomes) -> Grid? {
   claim is_good_guess(result, written, outcomes)
 
   run = try written.first_run_where(wanted => performed_for(wanted, outcomes) is not none)
+  performed = layer(run, written, outcomes)
   grid = Grid {
-    devices: performers(run, written, outcomes),
-    systems: sorted_where(written.systems, system => {
-      has_performer(Run { ..run, system }, written, outcomes)
-    }),
+    devices: sorted_set(performed.map(done => done.device)),
+    systems: sorted_set(performed.map(done => done.system)),
     languages: sorted_where(written.languages, language => {
-      has_performer(Run { ..run, language }, written, outcomes)
+      has_layer(Run { ..run, language }, written, outcomes)
     }),
     orientations: sorted_where(written.orientations, orientation => {
-      has_performer(Run { ..run, orientation }, written, outcomes)
+      has_layer(Run { ..run, orientation }, written, outcomes)
     }),
   }
 

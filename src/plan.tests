@@ -141,7 +141,7 @@ fn regridded(written: [Str], lab: [Str], exclusions: [Str] = []) -> List<Grid> {
       names("a b c d z").keys(),
       name => (name, OldPhone { properties: properties_of("kind={name}") }),
     ),
-    rules: Rules { essential: names("kind") },
+    rules: Rules { essential: names("kind"), systems: SystemRules { same_major: true } },
     matrices: [matrix],
   }
 
@@ -167,6 +167,34 @@ test "so do three that are still complete after an exclusion, a substitution and
       grid_of("b c n / 13 15 / fr / p"),
       grid_of("n / 14 / de fr / p"),
     ]
+}
+
+test "so do three that are still complete after their systems change" {
+  expect regridded(
+    ["a b c / 12.1 14.1 15.1 / de / p", "d / 14.1 / de fr / p", "b c d / 13.1 15.1 / fr / p"],
+    [
+      "a / 12.1 13.2 14.2 15.2 /",
+      "b / 12.1 13.2 14.2 15.2 /",
+      "c / 12.1 13.2 14.2 15.2 /",
+      "d / 12.1 13.2 14.2 15.2 /",
+    ],
+  )
+    == [
+      grid_of("a b c / 12.1 14.2 15.2 / de / p"),
+      grid_of("b c d / 13.2 15.2 / fr / p"),
+      grid_of("d / 14.2 / de fr / p"),
+    ]
+}
+
+test "a written grid is complete even if its runs reach a stand-in from different systems" {
+  expect regridded(
+    ["a b c / 12.1 12.2 14 15 / de / p", "d / 14.1 14.2 / de fr / p", "b c d / 13 15 / fr / p"],
+    four_phones,
+    exclusions: ["a / 12.1 / /", "b c / 12.2 / /", "/ 14.1 / fr /", "/ 14.2 / de /"],
+  )
+    == ["a b c / 12 14 15 / de / p", "b c d / 13 15 / fr / p", "d / 14 / de fr / p"].map(
+      text => grid_of(text)
+    )
 }
 
 test "a written grid that comes to nothing isn't counted, even if it's the matrix's own" {
