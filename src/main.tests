@@ -307,7 +307,8 @@ test "runs that change to a system that's wanted anyway are merged" with scenari
 }
 
 test "the command's grids, report and exit code are the model's" (seed: u64) with scenarios {
-  world = worlds.some_world(seed)
+  var world = worlds.some_world(seed)
+  if each(false, true) { world = worlds.with_stand_ins(world, seed) }
   with_tool(() => {
     write_file("plan", world.plan_json())
     write_file("lab", world.lab_json())

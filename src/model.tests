@@ -7,7 +7,8 @@ import ./output
 import ./report
 import ./warnings
 import ./worlds {
-  Lists, Matrix, Phone, Point, Property, Rule, World, fields, some_plain_world, some_world,
+  Lists, Matrix, Phone, Point, Property, Rule, World, fields, name_of, some_plain_world, some_world,
+  system_names, with_stand_ins,
 }
 
 fn points_in(lists: Lists) -> List<Point> {
@@ -24,6 +25,8 @@ fn points_in(lists: Lists) -> List<Point> {
 }
 
 fn on_phone(point: Point, id: Int) -> Point { [id, point[1], point[2], point[3]] }
+
+fn on_system(point: Point, id: Int, system: Int) -> Point { [id, system, point[2], point[3]] }
 
 fn is_excluded(matrix: Matrix, point: Point) -> Bool {
   matrix.exclusions.any(
@@ -66,7 +69,42 @@ fn penalty(rule: Rule, replaced: Phone, other: Phone) -> Int {
   }
 }
 
-type Fate = kept | moved(Int) | lost(Text)
+fn penalties(world: World, replaced: Phone, other: Phone) -> Text {
+  world.prefer.map(rule => "{penalty(rule, replaced, other)}").join("")
+}
+
+// Each version in hundredths, so that 1.9 is 109 and 1.10 is 110.
+table version(name: Str) -> Int? {
+  "0"              => 0
+  "0.2"            => 2
+  "1" or "1.0"     => 100
+  "1.9" or "1.9.0" => 109
+  "1.10"           => 110
+  "2"              => 200
+  "3"              => 300
+  else             => none
+}
+
+fn lab_has(world: World, system: Int) -> Bool { world.lab.any(phone => phone.systems.has(system)) }
+
+fn stand_ins(world: World, system: Int) -> List<Int> {
+  listed = copy world.instead.get(system) else []
+  wanted = version(system_names[system]) else return listed
+  if not world.same_major { return listed }
+
+  first = wanted / 100 * 100
+  not_older = List.filled_by(first + 11 - wanted, step => wanted + step)
+  older = List.filled_by(wanted - first, step => wanted - 1 - step)
+  others = List
+    .filled_by(system_names.size, other => other)
+    .filter(other => other != system and lab_has(world, other))
+    .sorted_by(other => system_names[other])
+  listed + (not_older + older).flat_map(
+    number => others.filter(other => version(system_names[other]) == number)
+  )
+}
+
+type Fate = kept | moved(Int) | changed(Int, Int) | lost(Text)
 
 fn fate_of(world: World, matrix: Matrix, point: Point) -> Fate {
   if world.lab.any(phone => phone.id == point[0] and phone.systems.has(point[1])) { return :kept }
@@ -79,11 +117,29 @@ fn fate_of(world: World, matrix: Matrix, point: Point) -> Fate {
 
   able = alike.filter(phone => phone.systems.has(point[1]))
   allowed = able.filter(phone => not is_excluded(matrix, on_phone(point, phone.id)))
-  best = allowed.min_by(phone => {
-    world.prefer.map(rule => "{penalty(rule, replaced, phone)}").join("")
-  })
+  if allowed.min_by(phone => penalties(world, replaced, phone)) is some(best) {
+    return :moved(best.id)
+  }
 
-  if best is some(phone) { return :moved(phone.id) }
+  if not matrix.exact.has(point[1]) {
+    phones = world.lab.filter(phone => phone.id == point[0])
+      + alike.sorted_by(phone => penalties(world, replaced, phone))
+    systems = stand_ins(world, point[1])
+    choices = phones.flat_map(phone => {
+      systems
+        .filter(system => phone.systems.has(system))
+        .map(system => on_system(point, phone.id, system))
+    })
+
+    if choices.first_where(choice => not is_excluded(matrix, choice)) is some(choice) {
+      return :changed(choice[0], choice[1])
+    }
+
+    if not choices.is_empty() {
+      return :lost("excluded with every system that could stand in")
+    }
+  }
+
   if alike.is_empty() { return :lost("no phone in the lab qualifies") }
   if able.is_empty() { return :lost("no phone that qualifies has the system") }
   :lost("excluded on every phone that qualifies and has the system")
@@ -96,6 +152,7 @@ fn performed_for(world: World, matrix: Matrix, wanted: [Point]) -> List<Point> {
     match fate_of(world, matrix, point) {
       :kept => performed.push_unique(point)
       :moved(id) => performed.push_unique(on_phone(point, id))
+      :changed(id, system) => performed.push_unique(on_system(point, id, system))
       :lost(_) => {}
     }
   }
@@ -137,8 +194,13 @@ fn spelled(points: [Point]) -> List<Text> {
 data WrittenPlan { name: Text, grids: List<Map<Text, List<Text>>> }
 data Written is Json { plans: List<WrittenPlan> }
 
+// The first four systems are named by their positions, so this suits every axis.
 fn numbers(values: [Text]) -> List<Int> {
-  values.map(value => value.to_int() else panic("every name in a world is a number"))
+  values.map(
+    value => system_names.find(value)
+      else value.to_int()
+      else panic("every other name in a world is a number")
+  )
 }
 
 // Every run in the plan's grids, as many times as it's there.
@@ -194,20 +256,50 @@ fn is_merged(world: World, matrix: Matrix, point: Point, id: Int) -> Bool {
   wanted.has(target) or first != point
 }
 
+fn merged_text(merged: Int, id: Int) -> Text {
+  if merged == 0 { "" } else { ", {figure(merged)} merged with what {id} already runs" }
+}
+
 fn substitution_lines(world: World, matrix: Matrix) -> List<Text> {
   var lines = List<Text>()
   for (replaced, fate), points in fates(world, matrix) {
     :moved(id) = fate else continue
     wanted = wanted_points(matrix).count(point => point[0] == replaced)
     merged = points.count(point => is_merged(world, matrix, point, id))
-    merged_text = if merged == 0 {
-      ""
-    } else {
-      ", {figure(merged)} merged with what {id} already runs"
-    }
-
-    lines.push("{replaced} -> {id}: {figure(points.size)} of {runs(wanted)}{merged_text}")
+    lines.push(
+      "{replaced} -> {id}: {figure(points.size)} of {runs(wanted)}{merged_text(merged, id)}"
+    )
     if points.size != wanted { lines.push(runs_line(points)) }
+  }
+
+  lines
+}
+
+fn changed_system_lines(world: World, matrix: Matrix) -> List<Text> {
+  wanted = wanted_points(matrix)
+  unchanged = performed_for(
+    world,
+    matrix,
+    wanted.filter(point => fate_of(world, matrix, point) is not :changed(_, _)),
+  )
+  groups = wanted.group_by(point => (point[0], point[1], fate_of(world, matrix, point)))
+
+  var lines = List<Text>()
+  for (device, replaced, fate), points in groups {
+    :changed(id, system) = fate else continue
+    total = wanted.count(point => point[0] == device and point[1] == replaced)
+    merged = points.count(point => {
+      target = on_system(point, id, system)
+      first = wanted.first_where(other => {
+        on_system(other, id, system) == target and fate_of(world, matrix, other) == fate
+      })
+
+      unchanged.has(target) or first != point
+    })
+
+    change = "{device} / {system_names[replaced]} -> {id} / {system_names[system]}"
+    lines.push("{change}: {figure(points.size)} of {runs(total)}{merged_text(merged, id)}")
+    if points.size != total { lines.push(runs_line(points)) }
   }
 
   lines
@@ -231,9 +323,9 @@ fn loss_lines(world: World, matrix: Matrix) -> List<Text> {
 fn value_lines(is_listed: fn(Int, Int) -> Bool) -> List<Text> {
   var lines = List<Text>()
   for axis, field in fields {
-    values = [0, 1, 2, 3, 4, 5].filter(value => is_listed(axis, value))
+    values = [0, 1, 2, 3, 4, 5, 6, 7, 8, 9].filter(value => is_listed(axis, value))
     if values.is_empty() { continue }
-    lines.push("{field}: {values.map(value => "{value}").join(", ")}")
+    lines.push("{field}: {values.map(value => name_of(axis, value)).sorted().join(", ")}")
   }
 
   lines
@@ -262,10 +354,14 @@ fn report_lines(world: World, matrix: Matrix, grid_count: Int) -> List<Text> {
     matrix.exclusions.any(lists => lists[axis].has(value))
       and not ([matrix.base] + matrix.additions).any(lists => lists[axis].has(value))
       and not (axis == 0 and world.lab.any(phone => phone.id == value))
+      and not (axis == 1
+        and lab_has(world, value)
+        and matrix.systems().any(system => stand_ins(world, system).has(value)))
   })
 
   [summary]
     + section("Substitutions:", substitution_lines(world, matrix))
+    + section("Changed systems:", changed_system_lines(world, matrix))
     + section("Lost runs:", loss_lines(world, matrix))
     + section("No longer tested at all:", vanished)
     + section(
@@ -322,8 +418,7 @@ pub fn expect_model_result(world: World, done: CommandResult) {
     == Int(world.matrices.any(matrix => not lost_points(world, matrix).is_empty()))
 }
 
-test "the written grids and the report are the model's" (seed: u64) {
-  world = if each(false, true) { some_plain_world(seed) } else { some_world(seed) }
+fn expect_model_conversion(world: World) {
   plan = input.read_plan(world.plan_json())
   lab = input.read_lab(world.lab_json(), plan.rules)
   conversions = plan.matrices.map(matrix => plan.convert(matrix, lab))
@@ -333,4 +428,14 @@ test "the written grids and the report are the model's" (seed: u64) {
     output.plans_json(conversions),
     (reports + warnings.warnings(plan, lab)).join("\n"),
   )
+}
+
+test "the written grids and the report are the model's" (seed: u64) {
+  expect_model_conversion(if each(false, true) { some_plain_world(seed) } else { some_world(seed) })
+}
+
+test "so are they with stand-ins" (seed: u64) {
+  set_time_limit(120s)
+  world = if each(false, true) { some_plain_world(seed) } else { some_world(seed) }
+  expect_model_conversion(with_stand_ins(world, seed))
 }

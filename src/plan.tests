@@ -217,7 +217,8 @@ test "written grids that are no fewer than the greedy ones don't replace them" {
 fn first_run(grid: Grid) -> List<Text> { Axis.all.map(axis => grid.values(axis).keys()[0]) }
 
 test "the grids are the greedy ones or fewer, and are in the same order either way" (seed: u64) {
-  world = worlds.some_plain_world(seed)
+  var world = worlds.some_plain_world(seed)
+  if each(false, true) { world = worlds.with_stand_ins(world, seed) }
   plan = input.read_plan(world.plan_json())
   lab = input.read_lab(world.lab_json(), plan.rules)
   for matrix in plan.matrices {
@@ -227,5 +228,20 @@ test "the grids are the greedy ones or fewer, and are in the same order either w
     expect grids.size < greedy.size or "{grids}" == "{greedy}"
     expect grids.all(grid => Axis.all.all(axis => grid.values(axis).keys().is_sorted()))
     expect grids.map(grid => (-grid.size(), first_run(grid))).is_sorted()
+  }
+}
+
+test "allowing stand-ins changes only runs that would have been lost" (seed: u64) {
+  world = worlds.with_stand_ins(worlds.some_world(seed), seed)
+  plan = input.read_plan(world.plan_json())
+  strict = Plan { ..plan, rules: Rules { ..plan.rules, systems: SystemRules {} } }
+  lab = input.read_lab(world.lab_json(), plan.rules)
+  for matrix in plan.matrices {
+    outcomes = plan.convert(matrix, lab).outcomes
+    for run, before in strict.convert(matrix, lab).outcomes {
+      if outcomes[run] == before { continue }
+      expect before is :lost(_) and not matrix.exact_systems.has(run.system)
+      expect outcomes[run] is :changed(_, _) | :lost(:stand_ins_excluded)
+    }
   }
 }

@@ -155,7 +155,8 @@ test "counts have commas between thousands" {
 // Every run is wanted in a thousand orientations, so that each count of runs is 0 or has four
 // digits. No name in a world has that many.
 test "no count in any report lacks its commas" (seed: u64) {
-  world = worlds.some_world(seed)
+  var world = worlds.some_world(seed)
+  if each(false, true) { world = worlds.with_stand_ins(world, seed) }
   old_plan = input.read_plan(world.plan_json())
   lab = input.read_lab(world.lab_json(), old_plan.rules)
   var matrix = copy old_plan.matrices[0]

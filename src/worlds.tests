@@ -11,6 +11,13 @@ const all_sizes = [6, 2, 3, 2]
 const plain_sizes = [3, 4, 4, 2]  // With fewer values, the greedy merge is seldom beaten.
 pub const fields = ["devices", "systems", "languages", "orientations"]
 
+// A system is a position in this list. Only `with_stand_ins` uses more than the first four.
+pub const system_names = ["0", "1", "2", "3", "1.0", "1.9", "1.10", "1.9.0", "0.2", "1-beta"]
+
+pub fn name_of(axis: Int, value: Int) -> Text {
+  if axis == 1 { system_names[value] } else { "{value}" }
+}
+
 // The values on each axis. An empty list is an axis that's left out.
 pub type Lists = List<List<Int>>
 
@@ -36,7 +43,13 @@ pub data Phone {
 
 pub type Rule = same(Property) | nearest_screen
 
-pub data Matrix { name: Text, base: Lists, additions: List<Lists>, exclusions: List<Lists> }
+pub data Matrix {
+  name: Text,
+  base: Lists,
+  additions: List<Lists>,
+  exclusions: List<Lists>,
+  exact: List<Int> = [],
+}
 
 pub data World {
   old_phones: List<Phone>,
@@ -44,6 +57,8 @@ pub data World {
   essential: List<Property>,
   prefer: List<Rule>,
   matrices: List<Matrix>,
+  instead: Map<Int, List<Int>> = Map(),
+  same_major: Bool = false,
 }
 
 // At least one number, in any order.
@@ -150,7 +165,48 @@ pub fn some_plain_world(seed: u64) -> World {
   world
 }
 
-fn quoted(values: [Int]) -> Text { json.encode(values.map(value => "{value}")) }
+pub fn Matrix.systems(self) -> List<Int> {
+  Set.of(([@base] + @additions).flat_map(lists => lists[1])).keys()
+}
+
+// Gives the world other systems, which the lab often lacks, and rules for their stand-ins.
+pub fn with_stand_ins(take world: World, seed: u64) -> World {
+  var rng = random.new(seed +% 1), renamed = List.filled_by(system_names.size, system => system)
+  count = system_names.size
+  rng.shuffle(edit renamed)
+  for edit matrix in world.matrices {
+    matrix.base[1] = matrix.base[1].map(system => renamed[system])
+    for edit lists in matrix.additions { lists[1] = lists[1].map(system => renamed[system]) }
+    for edit lists in matrix.exclusions {
+      if not lists[1].is_empty() { lists[1] = some_below(edit rng, count) }
+    }
+
+    matrix.exact = matrix.systems().filter(_ => rng.below(6) == 0)
+  }
+
+  // If the lab's phones have the same systems, the written grids often stay complete.
+  usual = some_below(edit rng, count)
+  is_uniform = rng.below(2) == 0
+  for edit phone in world.lab {
+    phone.systems = if is_uniform {
+      usual
+    } else {
+      some_below(edit rng, count).filter(_ => rng.below(3) > 0)
+    }
+  }
+
+  for system in 0..count {
+    others = some_below(edit rng, count).filter(other => other != system and rng.below(2) == 0)
+    if not others.is_empty() and rng.below(2) == 0 { world.instead[system] = others }
+  }
+
+  world.same_major = rng.below(4) > 0
+  world
+}
+
+fn quoted(axis: Int, values: [Int]) -> Text {
+  json.encode(values.map(value => name_of(axis, value)))
+}
 
 fn names_json(properties: [Property]) -> Text {
   json.encode(properties.map(property => "{property.name}"))
@@ -158,7 +214,7 @@ fn names_json(properties: [Property]) -> Text {
 
 fn members(lists: Lists) -> Text {
   given = [0, 1, 2, 3].filter(axis => not lists[axis].is_empty())
-  given.map(axis => "\"{fields[axis]}\": {quoted(lists[axis])}").join(", ")
+  given.map(axis => "\"{fields[axis]}\": {quoted(axis, lists[axis])}").join(", ")
 }
 
 fn objects(all: [Lists]) -> Text { all.map(lists => "\{{members(lists)}}").join(", ") }
@@ -170,7 +226,15 @@ fn Phone.entry(self, more: Str) -> Text {
 
 fn Matrix.json(self) -> Text {
   exceptions = "\"add\": [{objects(@additions)}], \"exclude\": [{objects(@exclusions)}]"
-  "\{\"name\": \"{@name}\", {members(@base)}, {exceptions}}"
+  exact = if @exact.is_empty() { "" } else { ", \"exact_systems\": {quoted(1, @exact)}" }
+  "\{\"name\": \"{@name}\", {members(@base)}, {exceptions}{exact}}"
+}
+
+// The member of `rules` that follows the others, if there is one.
+fn World.systems_member(self) -> Text {
+  if @instead.is_empty() and not @same_major { return "" }
+  lists = @instead.map((system, others) => "\"{system_names[system]}\": {quoted(1, others)}")
+  ", \"systems\": \{\"instead\": \{{lists.join(", ")}}, \"same_major\": {@same_major}}"
 }
 
 pub fn World.plan_json(self) -> Text {
@@ -182,12 +246,13 @@ pub fn World.plan_json(self) -> Text {
 
   """
     \{"phones": \{{phones.join(", ")}},
-    "rules": \{"essential": {names_json(@essential)}, "prefer": [{prefer.join(", ")}]},
+    "rules": \{"essential": {names_json(@essential)}, "prefer": [{prefer.join(", ")}]
+    {@systems_member()}},
     "matrices": [{@matrices.map(matrix => matrix.json()).join(", ")}]}
     """
 }
 
 pub fn World.lab_json(self) -> Text {
-  phones = @lab.map(phone => phone.entry("\"systems\": {quoted(phone.systems)}"))
+  phones = @lab.map(phone => phone.entry("\"systems\": {quoted(1, phone.systems)}"))
   "\{\"phones\": \{{phones.join(", ")}}}"
 }
