@@ -8,7 +8,7 @@ import ./report
 import ./warnings
 import ./worlds {
   Lists, Matrix, Phone, Point, Property, Rule, World, fields, name_of, some_plain_world, some_world,
-  system_names, with_stand_ins,
+  system_names, with_point_releases, with_stand_ins,
 }
 
 fn points_in(lists: Lists) -> List<Point> {
@@ -438,4 +438,8 @@ test "so are they with stand-ins" (seed: u64) {
   set_time_limit(120s)
   world = if each(false, true) { some_plain_world(seed) } else { some_world(seed) }
   expect_model_conversion(with_stand_ins(world, seed))
+}
+
+test "so are they when stand-ins take the place of whole systems" (seed: u64) {
+  expect_model_conversion(with_point_releases(some_plain_world(seed), seed))
 }

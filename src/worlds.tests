@@ -11,7 +11,7 @@ const all_sizes = [6, 2, 3, 2]
 const plain_sizes = [3, 4, 4, 2]  // With fewer values, the greedy merge is seldom beaten.
 pub const fields = ["devices", "systems", "languages", "orientations"]
 
-// A system is a position in this list. Only `with_stand_ins` uses more than the first four.
+// A system is a position in this list. Only worlds with stand-ins use more than the first four.
 pub const system_names = ["0", "1", "2", "3", "1.0", "1.9", "1.10", "1.9.0", "0.2", "1-beta"]
 
 pub fn name_of(axis: Int, value: Int) -> Text {
@@ -201,6 +201,19 @@ pub fn with_stand_ins(take world: World, seed: u64) -> World {
   }
 
   world.same_major = rng.below(4) > 0
+  world
+}
+
+// The lab has a stand-in of its own in place of some systems, so plain grids stay plain.
+pub fn with_point_releases(take world: World, seed: u64) -> World {
+  var rng = random.new(seed +% 1)
+  for system in some_below(edit rng, 4) {
+    world.instead[system] = [system + 4]
+    for edit phone in world.lab {
+      if phone.systems.find(system) is some(at) { phone.systems[at] = system + 4 }
+    }
+  }
+
   world
 }
 
