@@ -35,6 +35,10 @@ pub fn Lab.offers(self, device: Text, system: Text) -> Bool {
 }
 
 pub fn Lab.systems(self) -> Set<Text> {
+  claim every system: Text {
+    result.has(system) == any _, phone in @phones { phone.systems.has(system) }
+  }
+
   var systems = Set<Text>()
   for _, phone in @phones { systems.add_all(phone.systems) }
   systems

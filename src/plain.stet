@@ -41,18 +41,54 @@ fn performed_for(wanted: Run, outcomes: Outcomes) -> Run? {
 // What the written grid comes to in the language and orientation of `run`. A run's phone and system
 // may both change, so it takes all of the grid's phones and systems to find that.
 fn layer(run: Run, written: Grid, outcomes: Outcomes) -> List<Run> {
-  written.devices.keys().flat_map(device => {
-    written.systems.filter_map(system => performed_for(Run { ..run, device, system }, outcomes))
-  })
+  claim if written.has(run) {
+    every done: Run {
+      result.has(done)
+        == (comes_to(written, outcomes, done)
+          and done.language == run.language
+          and done.orientation == run.orientation)
+    }
+  }
+
+  slice = Grid {
+    ..written,
+    languages: Set.of([run.language]),
+    orientations: Set.of([run.orientation]),
+  }
+
+  prove if written.has(run) {
+    every wanted: Run {
+      slice.has(wanted)
+        == (written.has(wanted)
+          and wanted.language == run.language
+          and wanted.orientation == run.orientation)
+    }
+  }
+
+  found = slice.runs().filter_map(wanted => performed_for(wanted, outcomes))
+  prove every done: Run {
+    found.has(done) == any wanted: Run {
+      slice.has(wanted) and performed_for(wanted, outcomes) == done
+    }
+  }
+
+  prove every done: Run { found.has(done) == comes_to(slice, outcomes, done) }
+  found
 }
 
 fn has_layer(run: Run, written: Grid, outcomes: Outcomes) -> Bool {
+  claim if written.has(run) { result == comes_to_layer(written, outcomes, run) }
+
   written.devices.any(device => written.systems.any(system => {
     performed_for(Run { ..run, device, system }, outcomes) is not none
   }))
 }
 
-fn sorted_set(values: [Text]) -> Set<Text> { Set.of(Set.of(values).keys().sorted()) }
+fn sorted_set(values: [Text]) -> Set<Text> {
+  claim every value: Text { result.has(value) == values.has(value) }
+
+  Set.of(Set.of(values).keys().sorted())
+}
 
 fn sorted_where(values: Set<Text>, is_kept: fn(Text) -> Bool) -> Set<Text> {
   claim every value: Text { result.has(value) == (values.has(value) and is_kept(value)) }
@@ -76,6 +112,22 @@ fn guess(written: Grid, outcomes: Outcomes) -> Grid? {
     orientations: sorted_where(written.orientations, orientation => {
       has_layer(Run { ..run, orientation }, written, outcomes)
     }),
+  }
+
+  prove every device: Text {
+    grid.devices.has(device) == any done in performed { done.device == device }
+  }
+
+  prove every device: Text {
+    grid.devices.has(device) == any system: Text { performed.has(Run { ..run, device, system }) }
+  }
+
+  prove every system: Text {
+    grid.systems.has(system) == any done in performed { done.system == system }
+  }
+
+  prove every system: Text {
+    grid.systems.has(system) == any device: Text { performed.has(Run { ..run, device, system }) }
   }
 
   proof finds_a_good_guess(run, grid, written, outcomes)

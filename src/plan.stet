@@ -63,7 +63,68 @@ spec fn Plan.is_best_substitute(self, matrix: Matrix, lab: Lab, run: Run, device
   }
 }
 
-// Whether the reason that the report gives for a lost run is true.
+spec fn Plan.may_replace(self, matrix: Matrix, system: Text, stand_in: Text) -> Bool {
+  not matrix.exact_systems.has(system) and @rules.systems.allows(system, stand_in)
+}
+
+// Whether `device` is the phone `replaced` itself, or matches its essential properties.
+spec fn Plan.is_eligible(self, lab: Lab, replaced: Text, device: Text) -> Bool {
+  device == replaced or @matches_essentials(lab, replaced, device)
+}
+
+// Whether nothing but an exclusion could keep `run` from this phone and this stand-in.
+spec fn Plan.is_candidate(
+  self,
+  matrix: Matrix,
+  lab: Lab,
+  run: Run,
+  device: Text,
+  system: Text,
+) -> Bool {
+  @is_eligible(lab, run.device, device)
+    and @may_replace(matrix, run.system, system)
+    and has_phone_with(lab, device, system)
+}
+
+spec fn Plan.may_change(
+  self,
+  matrix: Matrix,
+  lab: Lab,
+  run: Run,
+  device: Text,
+  system: Text,
+) -> Bool {
+  @is_candidate(matrix, lab, run, device, system)
+    and can_take(Run { ..run, system }, device, matrix, lab)
+}
+
+// The run's own phone comes first, and then the others by rank. The phone's best stand-in is used.
+spec fn Plan.is_best_change(
+  self,
+  matrix: Matrix,
+  lab: Lab,
+  run: Run,
+  device: Text,
+  system: Text,
+) -> Bool {
+  @may_change(matrix, lab, run, device, system)
+    and (every other: Text {
+      if other != system and @may_change(matrix, lab, run, device, other) {
+        @rules.systems.ranks_before(run.system, system, other)
+      }
+    })
+    and every rival: Text {
+      every other: Text {
+        if rival != device
+            and device != run.device
+            and @may_change(matrix, lab, run, rival, other) {
+          rival != run.device and @ranks_before(lab, run.device, device, rival)
+        }
+      }
+    }
+}
+
+// Whether `loss` says truly why no substitute has the run on its own system.
 spec fn Plan.explains(self, lab: Lab, run: Run, loss: Loss) -> Bool {
   is_matched = any device: Text { @matches_essentials(lab, run.device, device) }
   has_system = any device: Text {
@@ -74,7 +135,25 @@ spec fn Plan.explains(self, lab: Lab, run: Run, loss: Loss) -> Bool {
     :no_match => not is_matched
     :no_system => is_matched and not has_system
     :all_excluded => has_system
-    :stand_ins_excluded => true
+    :stand_ins_excluded => false
+  }
+}
+
+// Whether no phone can take the run on its own system.
+spec fn Plan.is_stranded(self, matrix: Matrix, lab: Lab, run: Run) -> Bool {
+  not has_phone_with(lab, run.device, run.system)
+    and every device: Text { not @may_substitute(matrix, lab, run, device) }
+}
+
+spec fn Plan.has_candidate(self, matrix: Matrix, lab: Lab, run: Run) -> Bool {
+  any device: Text {
+    any system: Text { @is_candidate(matrix, lab, run, device, system) }
+  }
+}
+
+spec fn Plan.cannot_change(self, matrix: Matrix, lab: Lab, run: Run) -> Bool {
+  every device: Text {
+    every system: Text { not @may_change(matrix, lab, run, device, system) }
   }
 }
 
@@ -83,16 +162,22 @@ spec fn Plan.is_fair(self, matrix: Matrix, lab: Lab, run: Run, outcome: Outcome)
   match outcome {
     :kept => is_offered
     :moved(device) => not is_offered and @is_best_substitute(matrix, lab, run, device)
-    :changed(_, _) => not is_offered
-    :lost(loss) => not is_offered
-      and @explains(lab, run, loss)
-      and every device: Text { not @may_substitute(matrix, lab, run, device) }
+    :changed(device, system) =>
+      @is_stranded(matrix, lab, run) and @is_best_change(matrix, lab, run, device, system)
+    :lost(loss) => @is_stranded(matrix, lab, run)
+      and @cannot_change(matrix, lab, run)
+      and if @has_candidate(matrix, lab, run) {
+        loss is :stand_ins_excluded
+      } else {
+        @explains(lab, run, loss)
+      }
   }
 }
 
 // `ranking` holds the phones that match the essential properties of the run's phone, best first.
 fn place(run: Run, ranking: [Text], matrix: Matrix, lab: Lab) -> Outcome {
   claim (result is :kept) == lab.offers(run.device, run.system)
+  claim result is not :changed(_, _) | :lost(:stand_ins_excluded)
   claim if result is :moved(device) {
     any at in 0..ranking.size {
       ranking[at] == device
@@ -119,7 +204,23 @@ fn place(run: Run, ranking: [Text], matrix: Matrix, lab: Lab) -> Outcome {
   :lost(loss)
 }
 
+spec fn can_take_any(run: Run, device: Text, systems: [Text], matrix: Matrix, lab: Lab) -> Bool {
+  any system in systems { can_take(Run { ..run, system }, device, matrix, lab) }
+}
+
 fn best_stand_in(run: Run, device: Text, stand_ins: [Text], matrix: Matrix, lab: Lab) -> Text? {
+  claim if result is some(system) {
+    any at in 0..stand_ins.size {
+      stand_ins[at] == system
+        and can_take(Run { ..run, system }, device, matrix, lab)
+        and every earlier in 0..at {
+          not can_take(Run { ..run, system: stand_ins[earlier] }, device, matrix, lab)
+        }
+    }
+  }
+
+  claim if result is none { not can_take_any(run, device, stand_ins, matrix, lab) }
+
   phone = try lab.phones.get(device)
   stand_ins.first_where(system => {
     phone.systems.has(system) and not matrix.excludes(Run { ..run, device, system })
@@ -127,11 +228,42 @@ fn best_stand_in(run: Run, device: Text, stand_ins: [Text], matrix: Matrix, lab:
 }
 
 fn offers_any(lab: Lab, device: Text, systems: [Text]) -> Bool {
+  claim result == any system in systems { has_phone_with(lab, device, system) }
+
   lab.phones.get(device) is some(phone) and systems.any(system => phone.systems.has(system))
 }
 
+// Whether `ranking` holds just the phones that may take the place of `replaced`, best first.
+spec fn Plan.is_ranking(self, lab: Lab, replaced: Text, ranking: [Text]) -> Bool {
+  (every device: Text {
+    ranking.has(device) == @matches_essentials(lab, replaced, device)
+  })
+    and every later in 0..ranking.size {
+      every at in 0..later { @ranks_before(lab, replaced, ranking[at], ranking[later]) }
+    }
+}
+
+// Whether `listed` holds only stand-ins for `system`, best first, and all that the lab has.
+spec fn Plan.are_stand_ins(self, lab: Lab, system: Text, listed: [Text]) -> Bool {
+  (every name in listed { @rules.systems.allows(system, name) })
+    and (every device: Text {
+      every name: Text {
+        if has_phone_with(lab, device, name) and @rules.systems.allows(system, name) {
+          listed.has(name)
+        }
+      }
+    })
+    and every later in 0..listed.size {
+      every at in 0..later {
+        listed[at] == listed[later]
+          or @rules.systems.ranks_before(system, listed[at], listed[later])
+      }
+    }
+}
+
 // What becomes of a run that can't stay on its own system, where `loss` says why it can't.
-fn place_on_stand_in(
+fn Plan.place_on_stand_in(
+  self,
   run: Run,
   loss: Loss,
   ranking: [Text],
@@ -139,13 +271,25 @@ fn place_on_stand_in(
   matrix: Matrix,
   lab: Lab,
 ) -> Outcome {
+  proved require @is_ranking(lab, run.device, ranking), @are_stand_ins(lab, run.system, stand_ins)
+  claim result is :changed(_, _) | :lost(_)
+  claim if result is :changed(device, system) { @is_best_change(matrix, lab, run, device, system) }
+  claim if result is :lost(reason) {
+    @cannot_change(matrix, lab, run)
+      and reason == if @has_candidate(matrix, lab, run) { Loss.stand_ins_excluded } else { loss }
+  }
+
   if stand_ins.is_empty() or matrix.exact_systems.has(run.system) { return :lost(loss) }
 
   if best_stand_in(run, run.device, stand_ins, matrix, lab) is some(system) {
     return :changed(run.device, system)
   }
 
-  for device in ranking {
+  for at, device in ranking {
+    invariant every earlier in 0..at {
+      not can_take_any(run, ranking[earlier], stand_ins, matrix, lab)
+    }
+
     if best_stand_in(run, device, stand_ins, matrix, lab) is some(system) {
       return :changed(device, system)
     }
@@ -158,12 +302,24 @@ fn place_on_stand_in(
 
 // The stand-ins for each system that the matrix lists, best first.
 pub fn Plan.stand_ins(self, matrix: Matrix, lab: Lab) -> Map<Text, List<Text>> {
+  claim every run: Run {
+    if matrix.wants(run) {
+      result.get(run.system) is some(listed) and @are_stand_ins(lab, run.system, listed)
+    }
+  }
+
   // Only `same_major` needs the lab's systems, and a large lab has many to collect.
   offered = if @rules.systems.same_major { lab.systems() } else { Set() }
-  Map.of(
-    matrix.listed(:system).keys(),
-    system => (system, @rules.systems.stand_ins(system, offered)),
-  )
+  var found = Map<Text, List<Text>>()
+  systems = matrix.listed(:system)
+  for system in systems {
+    invariant every each in systems { _rest.has(each) or found.has(each) }
+    invariant every each, listed in found { @are_stand_ins(lab, each, listed) }
+
+    found[system] = @rules.systems.stand_ins(system, offered)
+  }
+
+  found
 }
 
 pub spec fn Plan.describes_phones_of(self, matrix: Matrix) -> Bool {
@@ -185,18 +341,7 @@ fn Plan.place_all(self, matrix: Matrix, lab: Lab) -> Map<Run, Outcome> {
       outcomes.has(each) == (wanted.has(each) and not _rest.has(each))
     }
 
-    invariant every replaced, ranking in rankings {
-      every device: Text {
-        ranking.has(device) == @matches_essentials(lab, replaced, device)
-      }
-    }
-
-    invariant every replaced, ranking in rankings {
-      every later in 0..ranking.size {
-        every at in 0..later { @ranks_before(lab, replaced, ranking[at], ranking[later]) }
-      }
-    }
-
+    invariant every replaced, ranking in rankings { @is_ranking(lab, replaced, ranking) }
     invariant every placed, outcome in outcomes { @is_fair(matrix, lab, placed, outcome) }
 
     if not rankings.has(run.device) {
@@ -206,16 +351,13 @@ fn Plan.place_all(self, matrix: Matrix, lab: Lab) -> Map<Run, Outcome> {
 
     ranking = rankings[run.device]
     var outcome = place(run, ranking, matrix, lab)
+    prove @is_ranking(lab, run.device, ranking)
     if outcome is :lost(loss) {
-      outcome = place_on_stand_in(run, loss, ranking, stand_ins[run.system], matrix, lab)
+      prove ranking.is_empty() or @matches_essentials(lab, run.device, ranking[0])
+      prove @explains(lab, run, loss) and @is_stranded(matrix, lab, run)
+      outcome = @place_on_stand_in(run, loss, ranking, stand_ins[run.system], matrix, lab)
     }
 
-    prove every device: Text {
-      ranking.has(device) == @matches_essentials(lab, run.device, device)
-    }
-
-    prove ranking.is_empty() or @matches_essentials(lab, run.device, ranking[0])
-    prove if outcome is :lost(loss) { @explains(lab, run, loss) }
     prove @is_fair(matrix, lab, run, outcome)
     outcomes[run] = outcome
   }
@@ -232,8 +374,8 @@ fn performed_runs(outcomes: Map<Run, Outcome>) -> Set<Run> {
 }
 
 // Whether `run` tests what `wanted` would have. It doesn't use the code's way of moving a run.
-spec fn Plan.stands_in_for(self, lab: Lab, run: Run, wanted: Run) -> Bool {
-  run.system == wanted.system
+spec fn Plan.stands_in_for(self, matrix: Matrix, lab: Lab, run: Run, wanted: Run) -> Bool {
+  (run.system == wanted.system or @may_replace(matrix, wanted.system, run.system))
     and run.language == wanted.language
     and run.orientation == wanted.orientation
     and (run.device == wanted.device or @matches_essentials(lab, wanted.device, run.device))
@@ -245,11 +387,11 @@ pub fn Plan.convert(self, matrix: Matrix, lab: Lab) -> Conversion {
   // A conversion never stops partway. `cover` says why its two exceptions are harmless.
   claim never panics except ["deep recursion", grid.Grid.size]
 
-  // Each wanted run has an outcome, and is kept, moved or lost only when it should be.
+  // Each wanted run has an outcome, and is kept, moved, changed or lost only when it should be.
   claim every run: Run { result.outcomes.has(run) == matrix.wants(run) }
   claim every run, outcome in result.outcomes { @is_fair(matrix, lab, run, outcome) }
 
-  // The grids hold each kept or moved run exactly once, and nothing else.
+  // The grids hold each kept, moved or changed run exactly once, and nothing else.
   claim every wanted, outcome in result.outcomes {
     if outcome.performed(wanted) is some(run) { times_run(result.grids, run) == 1 }
   }
@@ -263,14 +405,22 @@ pub fn Plan.convert(self, matrix: Matrix, lab: Lab) -> Conversion {
   // Nothing goes untested without being marked as lost, and nothing is run that nobody asked for.
   claim every wanted, outcome in result.outcomes {
     outcome is :lost(_) or any run: Run {
-      times_run(result.grids, run) == 1 and @stands_in_for(lab, run, wanted)
+      times_run(result.grids, run) == 1 and @stands_in_for(matrix, lab, run, wanted)
     }
   }
 
   claim every run: Run {
     if times_run(result.grids, run) > 0 {
-      any wanted: Run { matrix.wants(wanted) and @stands_in_for(lab, run, wanted) }
+      any wanted: Run {
+        matrix.wants(wanted) and @stands_in_for(matrix, lab, run, wanted)
+      }
     }
+  }
+
+  // Stand-ins change only runs that would have been lost: a run stays on its own system exactly
+  // when a phone can take it there.
+  claim every wanted, outcome in result.outcomes {
+    (outcome is :kept | :moved(_)) == not @is_stranded(matrix, lab, wanted)
   }
 
   // Whatever was substituted, the lab is never asked for an excluded run, or one that it can't do.

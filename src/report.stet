@@ -133,19 +133,101 @@ data Setup { device: Text, system: Text }
 
 fn setup_of(run: Run) -> Setup { Setup { device: run.device, system: run.system } }
 
+// Whether `target` is performed for a run that keeps its system.
+spec fn is_run_unchanged(outcomes: Map<Run, Outcome>, target: Run) -> Bool {
+  any wanted, outcome in outcomes {
+    outcome is not :changed(_, _) and outcome.performed(wanted) == target
+  }
+}
+
+// Whether one of the runs before position `end` changed system and became `target`.
+spec fn was_changed_to(outcomes: Map<Run, Outcome>, end: Int, target: Run) -> Bool {
+  any at in 0..min(end, outcomes.size) {
+    outcomes.value_at(at) is :changed(device, system)
+      and Run { ..outcomes.key_at(at), device, system } == target
+  }
+}
+
+// Whether the run at this position went from one setup to the other, and is performed there anyway.
+spec fn is_merged_change(outcomes: Map<Run, Outcome>, at: Int, from: Setup, to: Setup) -> Bool {
+  if at < 0 or at >= outcomes.size { return false }
+  run = outcomes.key_at(at)
+  target = Run { ..run, device: to.device, system: to.system }
+  run.device == from.device
+    and run.system == from.system
+    and outcomes.value_at(at) == :changed(to.device, to.system)
+    and (is_run_unchanged(outcomes, target) or was_changed_to(outcomes, at, target))
+}
+
+type SystemChanges = Map<(Setup, Setup), Substitution>
+
+spec fn lists_change(changes: SystemChanges, from: Setup, to: Setup, run: Run) -> Bool {
+  changes.get((from, to)) is some(listed) and listed.runs.has(run)
+}
+
+spec fn merged_changes(changes: SystemChanges, from: Setup, to: Setup) -> Int {
+  if changes.get((from, to)) is some(listed) { listed.merged_count } else { 0 }
+}
+
+spec fn is_change(outcomes: Map<Run, Outcome>, from: Setup, to: Setup, run: Run) -> Bool {
+  run.device == from.device
+    and run.system == from.system
+    and outcomes.get(run) == :changed(to.device, to.system)
+}
+
 fn runs_on_their_own_system(outcomes: Map<Run, Outcome>) -> Set<Run> {
+  claim every run: Run { result.has(run) == is_run_unchanged(outcomes, run) }
+
   Set.of(outcomes.filter_map((wanted, outcome) => {
     if outcome is :changed(_, _) { none } else { outcome.performed(wanted) }
   }))
 }
 
 // The runs that changed system, by where they were wanted and where they're performed.
-fn system_changes(outcomes: Map<Run, Outcome>) -> Map<(Setup, Setup), Substitution> {
-  var changes = Map<(Setup, Setup), Substitution>()
+fn system_changes(outcomes: Map<Run, Outcome>) -> SystemChanges {
+  claim every from: Setup {
+    every to: Setup {
+      every run: Run {
+        lists_change(result, from, to, run) == is_change(outcomes, from, to, run)
+      }
+    }
+  }
+
+  claim every from: Setup {
+    every to: Setup {
+      merged_changes(result, from, to)
+        == range_list(0, outcomes.size).count(at => is_merged_change(outcomes, at, from, to))
+    }
+  }
+
+  var changes = SystemChanges()
   if not outcomes.any((_, outcome) => outcome is :changed(_, _)) { return changes }
 
   var performed = runs_on_their_own_system(outcomes)
   for run, outcome in outcomes {
+    spec done = outcomes.size - _rest.size()
+
+    invariant every from: Setup {
+      every to: Setup {
+        every seen: Run {
+          lists_change(changes, from, to, seen)
+            == (is_change(outcomes, from, to, seen) and not _rest.has(seen))
+        }
+      }
+    }
+
+    invariant every target: Run {
+      performed.has(target)
+        == (is_run_unchanged(outcomes, target) or was_changed_to(outcomes, done, target))
+    }
+
+    invariant every from: Setup {
+      every to: Setup {
+        merged_changes(changes, from, to)
+          == range_list(0, done).count(at => is_merged_change(outcomes, at, from, to))
+      }
+    }
+
     :changed(device, system) = outcome else continue
     edit change = changes.get_or_insert((setup_of(run), Setup { device, system }), Substitution {})
     change.runs.add(run)
@@ -156,6 +238,11 @@ fn system_changes(outcomes: Map<Run, Outcome>) -> Map<(Setup, Setup), Substituti
 }
 
 fn wanted_by_setup(outcomes: Map<Run, Outcome>) -> Map<Setup, Int> {
+  claim every setup: Setup {
+    (result.get(setup) else 0) == outcomes.entry_list()
+      .count(entry => entry.key.device == setup.device and entry.key.system == setup.system)
+  }
+
   var counts = Map<Setup, Int>()
   for run, _ in outcomes { counts.increment(setup_of(run)) }
   counts

@@ -33,23 +33,30 @@ spec fn lies_between(grid: Grid, written: Grid, outcomes: Outcomes, performed: S
     }
 }
 
-spec fn comes_to_any_phone(written: Grid, outcomes: Outcomes, run: Run) -> Bool {
-  any device: Text { comes_to(written, outcomes, Run { ..run, device }) }
+spec fn comes_to_layer(written: Grid, outcomes: Outcomes, run: Run) -> Bool {
+  any done: Run {
+    comes_to(written, outcomes, done)
+      and done.language == run.language
+      and done.orientation == run.orientation
+  }
 }
 
-// Whether `grid` has just the values that are found by changing one axis of `run` at a time.
+// Whether `grid` has just the phones and systems of the layer that `run` is in, and the languages
+// and orientations of the layers that are found by changing one of those at a time.
 spec fn is_found_from(run: Run, grid: Grid, written: Grid, outcomes: Outcomes) -> Bool {
   every value: Text {
-    grid.devices.has(value) == comes_to(written, outcomes, Run { ..run, device: value })
-      and grid.systems.has(value)
-        == (written.systems.has(value)
-          and comes_to_any_phone(written, outcomes, Run { ..run, system: value }))
+    grid.devices.has(value) == (any system: Text {
+      comes_to(written, outcomes, Run { ..run, device: value, system })
+    })
+      and grid.systems.has(value) == (any device: Text {
+        comes_to(written, outcomes, Run { ..run, device, system: value })
+      })
       and grid.languages.has(value)
         == (written.languages.has(value)
-          and comes_to_any_phone(written, outcomes, Run { ..run, language: value }))
+          and comes_to_layer(written, outcomes, Run { ..run, language: value }))
       and grid.orientations.has(value)
         == (written.orientations.has(value)
-          and comes_to_any_phone(written, outcomes, Run { ..run, orientation: value }))
+          and comes_to_layer(written, outcomes, Run { ..run, orientation: value }))
   }
 }
 
@@ -69,6 +76,7 @@ proof fn finds_a_complete_grid(
     complete.devices.has(device) == complete.has(Run { ..run, device })
   }
 
+  prove every device: Text { grid.devices.has(device) == complete.devices.has(device) }
   prove every system: Text {
     complete.systems.has(system) == comes_to(written, outcomes, Run { ..run, system })
   }
