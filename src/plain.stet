@@ -38,42 +38,42 @@ fn performed_for(wanted: Run, outcomes: Outcomes) -> Run? {
   (try outcomes.get(wanted)).performed(wanted)
 }
 
-// What the written grid comes to in the language and orientation of `run`. A run's phone and system
-// may both change, so it takes all of the grid's phones and systems to find that.
-fn layer(run: Run, written: Grid, outcomes: Outcomes) -> List<Run> {
-  claim if written.has(run) {
-    every done: Run {
-      result.has(done)
-        == (comes_to(written, outcomes, done)
-          and done.language == run.language
-          and done.orientation == run.orientation)
+// The phones and systems of a layer, which is what a written grid comes to in one language and
+// orientation.
+data Layer { devices: Set<Text> = Set(), systems: Set<Text> = Set() }
+
+// A run's phone and system may both change, so this takes all of the grid's phones and systems.
+fn layer_of(run: Run, written: Grid, outcomes: Outcomes) -> Layer {
+  claim every item: LayerValue {
+    result.lists(item) == is_in_layer(run, written, outcomes, item)
+  }
+
+  var layer = Layer {}
+  for device in written.devices {
+    invariant every item: LayerValue {
+      layer.lists(item) == any seen in written.devices {
+        not _rest.has(seen) and any each in written.systems {
+          yields(Run { ..run, device: seen, system: each }, outcomes, item)
+        }
+      }
+    }
+
+    spec before = layer
+    for system in written.systems {
+      invariant every item: LayerValue {
+        layer.lists(item)
+          == (before.lists(item) or any seen in written.systems {
+            not _rest.has(seen) and yields(Run { ..run, device, system: seen }, outcomes, item)
+          })
+      }
+
+      done = performed_for(Run { ..run, device, system }, outcomes) else continue
+      layer.devices.add(done.device)
+      layer.systems.add(done.system)
     }
   }
 
-  slice = Grid {
-    ..written,
-    languages: Set.of([run.language]),
-    orientations: Set.of([run.orientation]),
-  }
-
-  prove if written.has(run) {
-    every wanted: Run {
-      slice.has(wanted)
-        == (written.has(wanted)
-          and wanted.language == run.language
-          and wanted.orientation == run.orientation)
-    }
-  }
-
-  found = slice.runs().filter_map(wanted => performed_for(wanted, outcomes))
-  prove every done: Run {
-    found.has(done) == any wanted: Run {
-      slice.has(wanted) and performed_for(wanted, outcomes) == done
-    }
-  }
-
-  prove every done: Run { found.has(done) == comes_to(slice, outcomes, done) }
-  found
+  layer
 }
 
 fn has_layer(run: Run, written: Grid, outcomes: Outcomes) -> Bool {
@@ -84,10 +84,10 @@ fn has_layer(run: Run, written: Grid, outcomes: Outcomes) -> Bool {
   }))
 }
 
-fn sorted_set(values: [Text]) -> Set<Text> {
+fn sorted_set(values: Set<Text>) -> Set<Text> {
   claim every value: Text { result.has(value) == values.has(value) }
 
-  Set.of(Set.of(values).keys().sorted())
+  Set.of(values.keys().sorted())
 }
 
 fn sorted_where(values: Set<Text>, is_kept: fn(Text) -> Bool) -> Set<Text> {
@@ -102,10 +102,10 @@ fn guess(written: Grid, outcomes: Outcomes) -> Grid? {
   claim is_good_guess(result, written, outcomes)
 
   run = try written.first_run_where(wanted => performed_for(wanted, outcomes) is not none)
-  performed = layer(run, written, outcomes)
+  layer = layer_of(run, written, outcomes)
   grid = Grid {
-    devices: sorted_set(performed.map(done => done.device)),
-    systems: sorted_set(performed.map(done => done.system)),
+    devices: sorted_set(layer.devices),
+    systems: sorted_set(layer.systems),
     languages: sorted_where(written.languages, language => {
       has_layer(Run { ..run, language }, written, outcomes)
     }),
@@ -114,20 +114,22 @@ fn guess(written: Grid, outcomes: Outcomes) -> Grid? {
     }),
   }
 
-  prove every device: Text {
-    grid.devices.has(device) == any done in performed { done.device == device }
+  prove every name: Text { grid.devices.has(name) == layer.lists(:device(name)) }
+  prove every name: Text { grid.systems.has(name) == layer.lists(:system(name)) }
+  prove every name: Text {
+    grid.devices.has(name) == any system: Text {
+      comes_to(written, outcomes, Run { ..run, device: name, system })
+    }
+  } by {
+    layer_has_device(run, written, outcomes, name)
   }
 
-  prove every device: Text {
-    grid.devices.has(device) == any system: Text { performed.has(Run { ..run, device, system }) }
-  }
-
-  prove every system: Text {
-    grid.systems.has(system) == any done in performed { done.system == system }
-  }
-
-  prove every system: Text {
-    grid.systems.has(system) == any device: Text { performed.has(Run { ..run, device, system }) }
+  prove every name: Text {
+    grid.systems.has(name) == any device: Text {
+      comes_to(written, outcomes, Run { ..run, device, system: name })
+    }
+  } by {
+    layer_has_system(run, written, outcomes, name)
   }
 
   proof finds_a_good_guess(run, grid, written, outcomes)

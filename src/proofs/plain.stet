@@ -33,6 +33,56 @@ spec fn lies_between(grid: Grid, written: Grid, outcomes: Outcomes, performed: S
     }
 }
 
+type LayerValue = device(Text) | system(Text)
+
+spec fn Layer.lists(self, item: LayerValue) -> Bool {
+  match item {
+    :device(name) => @devices.has(name)
+    :system(name) => @systems.has(name)
+  }
+}
+
+// Whether `wanted` is performed on this phone, or on this system.
+spec fn yields(wanted: Run, outcomes: Outcomes, item: LayerValue) -> Bool {
+  performed_for(wanted, outcomes) is some(done)
+    and (item == :device(done.device) or item == :system(done.system))
+}
+
+spec fn is_in_layer(run: Run, written: Grid, outcomes: Outcomes, item: LayerValue) -> Bool {
+  any device in written.devices {
+    any system in written.systems { yields(Run { ..run, device, system }, outcomes, item) }
+  }
+}
+
+proof fn stays_in_layer(run: Run, written: Grid, outcomes: Outcomes) {
+  require written.has(run)
+  claim every device in written.devices {
+    every system in written.systems {
+      if performed_for(Run { ..run, device, system }, outcomes) is some(done) {
+        comes_to(written, outcomes, Run { ..run, device: done.device, system: done.system })
+      }
+    }
+  }
+}
+
+proof fn layer_has_device(run: Run, written: Grid, outcomes: Outcomes, name: Text) {
+  require written.has(run)
+  claim is_in_layer(run, written, outcomes, :device(name)) == any system: Text {
+    comes_to(written, outcomes, Run { ..run, device: name, system })
+  }
+
+  stays_in_layer(run, written, outcomes)
+}
+
+proof fn layer_has_system(run: Run, written: Grid, outcomes: Outcomes, name: Text) {
+  require written.has(run)
+  claim is_in_layer(run, written, outcomes, :system(name)) == any device: Text {
+    comes_to(written, outcomes, Run { ..run, device, system: name })
+  }
+
+  stays_in_layer(run, written, outcomes)
+}
+
 spec fn comes_to_layer(written: Grid, outcomes: Outcomes, run: Run) -> Bool {
   any done: Run {
     comes_to(written, outcomes, done)
