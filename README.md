@@ -2,7 +2,7 @@
 
 Rewrites test matrices that are full of exclusions and additions as a short list of complete grids,
 for a device lab that accepts nothing else. It replaces the phones that the lab doesn't have, and
-reports each substitution and any coverage that's gone.
+the systems too if you allow it, and reports each substitution and any coverage that's gone.
 
     stet build -o tmp/regrid
     tmp/regrid examples/plan.json examples/lab.json --out tmp/grids.json
@@ -29,18 +29,35 @@ A *run* is a device, a system, a language and an orientation. [The plan](example
   - `exclude` lists runs that must never happen, even if they're added. An axis that an exclusion
     leaves out matches anything. It may name a phone of the lab, to rule that out as a substitute.
   - An axis that's `null` or `[]` is refused, and doesn't count as left out.
+  - `exact_systems` lists those of its systems, or its additions', whose runs never change system.
+    They may still stand in for others.
 - `phones`, with the `properties` (text, numbers or Booleans) of every phone that a matrix uses.
 - `rules`, which are optional.
   - `essential` lists the properties that a substitute has to match. A phone may list more in an
     `essential` of its own.
   - `prefer` ranks the phones that qualify, by `{"same": PROPERTY}` and `{"nearest": PROPERTY}`.
     Later rules break the ties of earlier ones, and then the lab's order does.
+  - `systems`, such as `{"instead": {"11": ["12", "13"]}, "same_major": true}`, gives a system
+    *stand-ins*. Both fields are optional. The best are those that `instead` lists for it, in that
+    order. With `same_major`, the lab's other versions with the same first number follow: those that
+    aren't older, oldest first, and then older ones, newest first. A stand-in's own stand-ins don't
+    count.
+
+A version is whole numbers joined by dots, with missing ones as 0. So 16.10 is newer than 16.9, and
+"14.0" is a stand-in for "14". Equal versions go in text order. Other names, such as "17-beta", work
+only through `instead`.
 
 [The lab](examples/lab.json) has `phones`, each with its `systems` and `properties`.
 
 A run keeps its phone if the lab offers that phone with that system. Otherwise it moves to the
 best-ranked phone that matches the essential properties, has the system and isn't excluded for that
-run. If there's none, the run is lost.
+run. Only if there's none are stand-ins tried, on the run's own phone and then on the phones that
+qualify, by rank. The first that has a stand-in on which the run isn't excluded gets it, with its best
+such stand-in. The run counts as moved, and the report lists it under "Changed systems":
+
+    a / 16.4 -> c / 16.6: 2 of 4 runs, 1 merged with what c already runs
+
+The 4 counts the wanted runs of `a` on 16.4. If no phone can take a run either way, it's lost.
 
 The runs are merged into grids greedily. But if a matrix's own grid and its additions are each still
 complete after exclusions, substitutions and losses, share no run, and make a shorter list, they're
@@ -54,9 +71,14 @@ name. That phone still keeps its runs. Warnings change neither the grids nor the
 **Proved,** for each matrix, from the plan and the lab as they were read to the grids before they're
 written as JSON:
 - Every wanted run is kept, moved or marked as lost. It's kept whenever the lab offers it, and lost
-  only if no phone qualifies. The reason that's recorded for a loss is true.
+  only if no phone can take it on its system or on a stand-in. The reason that's recorded for a loss
+  is true.
 - A substitute matches every essential property, and ranks first among the phones that could take
-  the run, by the preferences and then the lab's order. Only the phone changes.
+  the run, by the preferences and then the lab's order.
+- A run changes system only if no phone can take it on its own, only to one of that system's
+  stand-ins, and never if that system is exact. It gets the first phone that can take it, in the order
+  above, and that phone's best stand-in. Its language and orientation never change. Turning a name
+  such as "16.10" into a version's numbers is only tested.
 - The grids hold each kept or moved run exactly once, and nothing else.
 - No run in the grids is excluded, or needs a phone or a system that the lab lacks.
 - Written grids that stay complete and apart never come back as more grids, not counting those that
@@ -64,9 +86,9 @@ written as JSON:
 - Finding the grids for an accepted plan never stops with an internal error. That leaves out running
   out of memory or stack, and a grid of 2^63 runs.
 
-**Proved of the report,** up to where it's turned into text: which runs moved to each substitute and
-how many of them were merged, which were lost for each reason, which values are no longer tested,
-which additions were overruled, and which properties and phones are warned of.
+**Proved of the report,** up to where it's turned into text: which runs moved to each substitute or
+stand-in and how many of them were merged, which were lost for each reason, which values are no longer
+tested, which additions were overruled, and which properties and phones are warned of.
 
 **Proved of the command:**
 - If a conversion ends with 0 or 1, every matrix was converted, and writing the plans, every report
@@ -78,14 +100,15 @@ The proofs rely on Stet's libraries, for instance to tell whether two names are 
 
 **Only tested:**
 - Reading the JSON, with its refusals and the axes that an addition leaves out.
+- Which names are versions, and that their numbers compare as numbers do.
 - That the JSON that's written holds all of the grids.
 - The report's text, its first line's counts and its list of possible misspellings, the warnings'
   text and order, and that making them never stops with an internal error.
 - That the greedy grids are few, that grids are largest first and sorted, and that none is empty.
 - That `--out` holds the old plans or the new ones after a crash or a disk failure.
 
-Generated plans with several matrices are run through the command, and their grids, every line of
-their report and their exit code are compared with a separate model.
+Generated plans with several matrices, with and without stand-ins, are run through the command. Their
+grids, every line of their report and their exit code are compared with a separate model.
 
 The list of grids isn't always the shortest possible. If the written grids overlap, or one of them is
 no longer complete, it can be longer than a matrix and its additions were.
@@ -94,3 +117,5 @@ Time grows with runs times exclusions: 200,000 runs with 200 exclusions took und
 with 1,000 took 8 s and 350 MB. A run goes through the exclusions again for each substitute that it
 tries, so 200,000 runs took 12 s when 200 exclusions ruled out all 200 lab phones for half of them.
 Checking written grids that turn out to be fewer added 1 s and 100 MB to a million runs.
+A run that changes system has tried every phone that qualifies first, so a million runs that all
+changed took 4 s and 520 MB with 200 lab phones, and a million that mostly changed took 9 s with 500.
