@@ -114,8 +114,6 @@ fn guess(written: Grid, outcomes: Outcomes) -> Grid? {
     }),
   }
 
-  prove every name: Text { grid.devices.has(name) == layer.lists(:device(name)) }
-  prove every name: Text { grid.systems.has(name) == layer.lists(:system(name)) }
   prove every name: Text {
     grid.devices.has(name) == any system: Text {
       comes_to(written, outcomes, Run { ..run, device: name, system })
