@@ -1,16 +1,22 @@
 # Notes
 
 ## Open questions
-None.
+- Should `replace_with` be able to override an essential property? Its ticket says that the listed
+  phones come first "whatever `prefer` says", and doesn't mention `essential`. SPEC.md and rule 4 say
+  that a substitute always matches, so a listed phone that doesn't is passed over. No warning says so,
+  since the ticket asks for one only when the lab lacks the name. Do you want one?
 
 ## Rules that must always hold
 1. Every run that I want is in the new grids exactly once, on its own phone or its substitute and on
    its own system or a stand-in, unless it's reported as lost.
 2. No run that I excluded is in the new grids, not even by way of a substitute or a stand-in.
 3. The grids hold nothing that I didn't ask for, and no phone or system that the lab doesn't offer.
-4. A substitute always matches the properties that I marked essential.
+4. A substitute always matches the properties that I marked essential, even if I listed it in
+   `replace_with`.
 5. A run is reported as lost when no phone can take it on its system or on a stand-in, and only then.
-6. A phone that the lab has is kept. Otherwise I get the qualifying phone that my rules rank first.
+6. A run that the lab offers on its own phone stays there, whatever `replace_with` says. Otherwise,
+   of the qualifying phones that can take it, I get the first that I listed, or else the one that my
+   rules rank first.
 7. My input files are never overwritten, and a refused plan writes nothing.
 8. If writing the plans or the report fails, the exit code isn't 0 or 1.
 9. A null never stands for "any". It's refused wherever it is.
@@ -20,6 +26,7 @@ None.
 11. Allowing stand-ins changes only runs that would have been lost.
 12. A system is replaced only by one of its stand-ins, and never if it's exact. Language and
     orientation never change.
+13. A `replace_with` list never loses me a run that's performed without it.
 
 ## Other rules
 - An exclusion wins over a special addition, and the report lists every added run that an exclusion
@@ -44,12 +51,14 @@ None.
   exact system never has that reason.
 - The report ends with warnings, each once for the whole plan. First come the preferred or essential
   properties that no lab phone states, and then the essential properties to which the lab gives
-  another value on a phone of the same name. Leaving one unstated isn't disagreeing.
+  another value on a phone of the same name. Leaving one unstated isn't disagreeing. Last come the
+  names in `replace_with` that the lab lacks, sorted as text by the plan's phone and then by the name.
 - The warnings cover every phone that the plan describes, even one that no matrix uses, and a plan
   with no matrices gets them too. They change neither the grids nor the exit code, unless they can't
   be written.
 - Names and text are compared exactly, so "14" isn't "14.0", and the text "8" isn't the number 8.
-  That goes for `instead`, `exact_systems` and exclusions too. Only `same_major` reads versions.
+  That goes for `instead`, `exact_systems`, `replace_with` and exclusions too. Only `same_major`
+  reads versions.
 - A property's number is exact. One with over six decimal places, or beyond about nine trillion, is
   refused.
 - A lab phone that doesn't state an essential property doesn't qualify. One that doesn't state a
@@ -65,7 +74,8 @@ None.
   Sending the report to /dev/null isn't a failure.
 - A value that only an exclusion names is reported as a possible misspelling, and isn't refused,
   since old plans often exclude things that are long gone. A phone of the lab isn't reported, and
-  nor is a system of the lab that's a stand-in for one that the matrix lists, even an exact one.
+  nor is a system of the lab that's a stand-in for one that the matrix lists, even an exact one. A
+  phone that the lab lacks is reported even if a `replace_with` names it too.
 - These are refused: an unknown field, a name that's repeated in a list, an empty list or a blank
   name on an axis, an exclusion or addition with no axis, two matrices with one name, a phone that
   the plan doesn't describe, an old phone that lacks an essential property, a preference for a
@@ -73,6 +83,8 @@ None.
 - So are an empty list, or a blank or repeated name, in `instead` or `exact_systems`, a system as its
   own stand-in, and an exact system that neither its matrix nor an addition lists. `"systems": {}`
   and `"instead": {}` are accepted, and change nothing.
+- So are an empty list, or a blank or repeated name, in `replace_with`, and a phone that lists itself,
+  even one that no matrix uses. The plan needn't describe a phone that's listed.
 - A repeated preference is accepted, and changes nothing.
 - A plan's grids are listed largest first, and their values are sorted as text. Grids of one size
   are in the order of their first runs.
