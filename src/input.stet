@@ -37,8 +37,12 @@ data WrittenMatrix {
 
 WrittenMatrix is Json { null_is_none = false }
 
+data WrittenPhone { properties: Properties, essential: Set<Text> = Set(), replace_with: Names? }
+
+WrittenPhone is Json { null_is_none = false }
+
 data WrittenPlan is Json {
-  phones: Map<Text, OldPhone>,
+  phones: Map<Text, WrittenPhone>,
   rules: Rules = Rules {},
   matrices: List<WrittenMatrix>,
 }
@@ -75,6 +79,11 @@ fn WrittenMatrix.matrix(self) -> Matrix {
     exclusions: @exclude.map(exclusion => exclusion.pattern()),
     exact_systems: @exact_systems else Set(),
   }
+}
+
+fn WrittenPhone.phone(take self) -> OldPhone {
+  WrittenPhone { properties, essential, replace_with } = take self
+  OldPhone { properties, essential, replace_with: replace_with else Set() }
 }
 
 // A misspelled field is an error, since skipping "exclude" or "essential" would change the runs.
@@ -132,6 +141,14 @@ fn check_stand_ins(rules: SystemRules) {
   }
 }
 
+fn check_replacements(plan: Plan) {
+  for name, phone in plan.phones {
+    if phone.replace_with.position(name) is some(at) {
+      fail Invalid { reason: "phones.{name}.replace_with[{at}]: a phone can't replace itself" }
+    }
+  }
+}
+
 fn check_numbers(name: Str, properties: Properties, rules: Rules) {
   for preference in rules.prefer {
     :nearest(property) = preference else continue
@@ -165,11 +182,15 @@ pub fn read_plan(text: Str) -> Plan {
   }
 
   WrittenPlan { phones, rules, matrices } = decode<WrittenPlan>(text)
-  plan = Plan { phones, rules, matrices: matrices.map(written => written.matrix()) }
+  var described = Map<Text, OldPhone>()
+  for (name, written) in take phones.into_list() { described.put(name, written.phone()) }
+
+  plan = Plan { phones: described, rules, matrices: matrices.map(written => written.matrix()) }
   check_matrices(plan)
   check_properties(plan)
   check_stand_ins(plan.rules.systems)
   check_exact_systems(plan)
+  check_replacements(plan)
   plan
 }
 

@@ -145,6 +145,34 @@ test "a malformed list of exact systems is refused, with the place" {
   expect systems_refusal("\{}", exact) == "matrices[0].exact_systems{reason}"
 }
 
+// The start of the sample's phone b, which gets this list of replacements.
+fn b_replaced_with(listed: Str) -> Text { "\"b\": \{\"replace_with\": {listed}, " }
+
+test "a phone's replacements are read in order, and the plan needn't describe them" {
+  plan = read_plan(sample.replace(`"b": {`, b_replaced_with(`["z", "a", "B"]`)))
+  expect plan.phones["b"].replace_with.keys() == ["z", "a", "B"]
+  expect plan.phones["a"].replace_with.is_empty()
+}
+
+test "a malformed list of replacements is refused, with the place" {
+  (listed, reason) = each(
+    ("null", ": is null"),
+    (`["x", null]`, "[1]: is null"),
+    ("[]", ": needs at least one value, and no blank ones"),
+    (`["x", " "]`, ": needs at least one value, and no blank ones"),
+    (`["x", "y", "x"]`, "[2]: appears twice"),
+    (`["x", "b"]`, "[1]: a phone can't replace itself"),
+  )
+
+  expect refusal(`"b": {`, b_replaced_with(listed)) == "phones.b.replace_with{reason}"
+}
+
+test "a phone that lists itself is refused, even if no matrix uses it" {
+  unused = `"c": {"properties": {"os": "ios"}, "replace_with": ["c"]}, `
+  expect refusal(`"b": {`, unused + `"b": {`)
+    == "phones.c.replace_with[0]: a phone can't replace itself"
+}
+
 test "a lab is read, and checked against the plan's rules" {
   text = `{"phones": {"x": {"systems": ["13", "14"], "properties": {"screen": "big"}}}}`
   expect read_lab(text, Rules {}) == lab_of(["x / 13 14 / screen=big"])

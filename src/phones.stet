@@ -12,8 +12,11 @@ pub Value is Json { tag = :untagged }
 
 pub type Properties = Map<Text, Value>
 
-// `essential` adds to the properties that are essential for every phone.
-pub data OldPhone { properties: Properties, essential: Set<Text> = Set() }
+pub data OldPhone {
+  properties: Properties,
+  essential: Set<Text> = Set(),  // These add to the properties that are essential for every phone.
+  replace_with: Set<Text> = Set(),  // The substitutes to try first, in order, if they qualify.
+}
 
 pub data LabPhone { systems: Set<Text>, properties: Properties = Map() }
 pub data Lab is Json { phones: Map<Text, LabPhone> }
