@@ -306,6 +306,129 @@ test "runs that change to a system that's wanted anyway are merged" with scenari
   })
 }
 
+// Converts one matrix in portrait, which is given by its other fields, preferring the nearest
+// screen. `phones` are the plan's, and each phone of the lab is as in `helpers.lab_of`.
+fn run_with_lists(phones: [Text], fields: Str, lab: [Str], more_rules: Str = "") -> CommandResult {
+  rules = `"prefer": [{"nearest": "screen"}]` + more_rules
+  matrix = `{"name": "m", "orientations": ["portrait"], ` + fields + "}"
+  write_file(
+    "plan",
+    "\{\"phones\": \{{phones.join(", ")}}, \"rules\": \{{rules}}, \"matrices\": [{matrix}]}",
+  )
+  write_file("lab", json.encode(lab_of(lab)))
+  run_command("plan lab")
+}
+
+// A phone of the plan, with a screen of 6.1 and this `replace_with`.
+fn listing(name: Str, listed: Str) -> Text {
+  "\"{name}\": \{\"properties\": \{\"screen\": 6.1}, \"replace_with\": {listed}}"
+}
+
+const one_run = `"devices": ["a"], "systems": ["14"], "languages": ["en"]`
+
+test "a phone's list beats the preferences, for that phone alone" with scenarios {
+  with_tool(() => {
+    done = run_with_lists(
+      [listing("a", `["c"]`), `"e": {"properties": {"screen": 6.1}}`],
+      `"devices": ["a", "e"], "systems": ["14"], "languages": ["de", "en"]`,
+      ["b / 14 / screen=6.1", "c / 14 / screen=5.4"],
+    )
+
+    expect_plans(done, 0, ["b c / 14 / de en"], "a -> c: 2 of 2 runs\n    e -> b: 2 of 2 runs\n")
+  })
+}
+
+test "a listed phone that lacks the system gives way to the next, and then to the others"
+    with scenarios {
+  with_tool(() => {
+    done = run_with_lists(
+      [listing("a", `["d", "c"]`)],
+      `"devices": ["a"], "systems": ["11", "12", "13", "14", "15", "16"], "languages": ["en"]`,
+      ["b / 11 12 13 14 15 16 / screen=6.1", "c / 14 15 16 / screen=6.2", "d / 16 / screen=6.9"],
+    )
+
+    expect_plans(done, 0, ["b / 11 12 13 / en, c / 14 15 / en, d / 16 / en"], "a -> d: 1 of 6 runs")
+  })
+}
+
+test "a run that's excluded on a listed phone doesn't follow that phone's own list" with scenarios {
+  with_tool(() => {
+    done = run_with_lists(
+      [listing("a", `["c"]`), `"c": {"properties": {"screen": 5.4}, "replace_with": ["d"]}`],
+      `
+        "devices": ["a"], "systems": ["14"], "languages": ["de", "en", "fr"],
+        "exclude": [{"devices": ["c"], "languages": ["de"]}]
+        `,
+      ["d / 14 / screen=5.5", "c / 14 / screen=5.4", "b / 14 / screen=6.1"],
+    )
+
+    expect_plans(done, 0, ["c / 14 / en fr, b / 14 / de"], "a -> b: 1 of 3 runs")
+  })
+}
+
+test "a run that the lab offers on its own phone stays there, whatever the list says"
+    with scenarios {
+  with_tool(() => {
+    done = run_with_lists(
+      [listing("a", `["c"]`)],
+      `"devices": ["a"], "systems": ["12", "13", "14"], "languages": ["en"]`,
+      ["a / 14 / screen=6.1", "b / 12 13 14 / screen=6.1", "c / 12 13 14 / screen=5.4"],
+    )
+
+    expect_plans(
+      done,
+      0,
+      ["c / 12 13 / en, a / 14 / en"],
+      "3 runs wanted (1 kept, 2 moved, 0 lost)",
+    )
+  })
+}
+
+test "stand-ins are tried last, on the run's own phone and then on the listed ones" with scenarios {
+  with_tool(() => {
+    done = run_with_lists(
+      [listing("a", `["c"]`)],
+      `
+        "devices": ["a"], "systems": ["13.1", "14.1", "15.1", "16.4", "17.1", "18.1"],
+        "languages": ["en"]
+        `,
+      [
+        "a / 17.3 18.3 / screen=6.1",
+        "b / 13.1 14.1 15.1 16.5 17.2 / screen=6.1",
+        "c / 15.2 16.6 17.2 18.2 / screen=5.4",
+      ],
+      more_rules: `, "systems": ` + same_major,
+    )
+
+    grids = "b / 13.1 14.1 15.1 / en, a / 17.3 18.3 / en, c / 16.6 / en"
+    expect_plans(done, 0, [grids], "a / 16.4 -> c / 16.6: 1 of 1 run\n")
+  })
+}
+
+test "a listed phone that differs in an essential property gets no run, even one that's then lost"
+    with scenarios {
+  with_tool(() => {
+    done = run_with_lists(
+      [listing("a", `["c"]`)],
+      `"devices": ["a"], "systems": ["13", "14", "15", "16"], "languages": ["en"]`,
+      ["b / 13 14.1 / screen=6.1", "c / 13 14.1 15 16.1 / screen=5.4"],
+      more_rules: `, "essential": ["screen"], "systems": ` + same_major,
+    )
+
+    expect_plans(done, 1, ["b / 13 14.1 / en"], "a: 2 runs, no phone that qualifies has the system")
+  })
+}
+
+test "a null list, or one that names its own phone, is refused" with scenarios {
+  with_tool(() => {
+    lab: [Str] = ["a / 14 / screen=6.1", "b / 14 / screen=6.1"]
+    expect run_with_lists([listing("a", `["b", "a"]`)], one_run, lab)
+      == refused("plan: phones.a.replace_with[1]: a phone can't replace itself")
+    expect run_with_lists([listing("a", "null")], one_run, lab)
+      == refused("plan: phones.a.replace_with: is null")
+  })
+}
+
 test "the command's grids, report and exit code are the model's" (seed: u64) with scenarios {
   var world = worlds.some_world(seed)
   if each(false, true) { world = worlds.with_stand_ins(world, seed) }

@@ -101,10 +101,20 @@ spec fn Lab.lists_before(self, name: Text, rival: Text) -> Bool {
 }
 
 // The preferences decide between two of the lab's phones, and if they don't, the lab's order does.
-pub spec fn Rules.ranks_before(self, phone: OldPhone, lab: Lab, name: Text, rival: Text) -> Bool {
+spec fn Rules.sorts_before(self, phone: OldPhone, lab: Lab, name: Text, rival: Text) -> Bool {
   one = lab.phones.get(name) else return false
   other = lab.phones.get(rival) else return false
   @prefers(phone, one, other) or (not @prefers(phone, other, one) and lab.lists_before(name, rival))
+}
+
+// The old phone's own list comes first, whatever the preferences say.
+pub spec fn Rules.ranks_before(self, phone: OldPhone, lab: Lab, name: Text, rival: Text) -> Bool {
+  match (phone.replace_with.position(name), phone.replace_with.position(rival)) {
+    (some(at), some(rival_at)) => at < rival_at
+    (some(_), none) => true
+    (none, some(_)) => false
+    (none, none) => @sorts_before(phone, lab, name, rival)
+  }
 }
 
 // Two phones never each rank before the other, so a claim that one ranks first leaves no choice.
@@ -136,14 +146,14 @@ fn Rules.distances(self, phone: OldPhone, other: LabPhone) -> List<(Bool, i128)>
   @prefer.map(preference => preference.distance(phone, other))
 }
 
-// The names of the lab's phones that qualify, best first. Ties stay in the lab's order.
-pub fn Rules.ranked_substitutes(self, phone: OldPhone, lab: Lab) -> List<Text> {
+// The names of the lab's phones that qualify, by the preferences. Ties stay in the lab's order.
+fn Rules.sorted_substitutes(self, phone: OldPhone, lab: Lab) -> List<Text> {
   claim every name: Text {
     result.has(name) == (lab.phones.get(name) is some(other) and @keeps_essentials(phone, other))
   }
 
   claim every later in 0..result.size {
-    every at in 0..later { @ranks_before(phone, lab, result[at], result[later]) }
+    every at in 0..later { @sorts_before(phone, lab, result[at], result[later]) }
   }
 
   var names = lab.phones.keys().filter(name => @qualifies(phone, lab.phones[name]))
@@ -180,4 +190,25 @@ pub fn Rules.ranked_substitutes(self, phone: OldPhone, lab: Lab) -> List<Text> {
   }
 
   names
+}
+
+// The names of the lab's phones that qualify, best first. The old phone's list only reorders them,
+// so it neither adds a phone that doesn't qualify nor takes away one that does.
+pub fn Rules.ranked_substitutes(self, phone: OldPhone, lab: Lab) -> List<Text> {
+  claim every name: Text {
+    result.has(name) == (lab.phones.get(name) is some(other) and @keeps_essentials(phone, other))
+  }
+
+  claim every later in 0..result.size {
+    every at in 0..later { @ranks_before(phone, lab, result[at], result[later]) }
+  }
+
+  sorted = @sorted_substitutes(phone, lab)
+  if phone.replace_with.is_empty() { return sorted }
+
+  listed = phone.replace_with.keys().filter(name => {
+    lab.phones.get(name) is some(other) and @qualifies(phone, other)
+  })
+
+  listed + sorted.filter(name => not phone.replace_with.has(name))
 }

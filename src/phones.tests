@@ -1,7 +1,18 @@
 import ./helpers { lab_of, names, properties_of }
 
-fn ranking(rules: Rules, properties: Str, lab: [Str], own_essential: Str = "") -> Text {
-  phone = OldPhone { properties: properties_of(properties), essential: names(own_essential) }
+fn ranking(
+  rules: Rules,
+  properties: Str,
+  lab: [Str],
+  own_essential: Str = "",
+  listed: Str = "",
+) -> Text {
+  phone = OldPhone {
+    properties: properties_of(properties),
+    essential: names(own_essential),
+    replace_with: names(listed),
+  }
+
   rules.ranked_substitutes(phone, lab_of(lab)).join(" ")
 }
 
@@ -47,4 +58,21 @@ test "a phone that doesn't state a `nearest` property comes last, even after the
 test "a preference is skipped if the old phone doesn't state its property" {
   rules = Rules { prefer: [:same("maker"), :nearest("screen")] }
   expect ranking(rules, "", ["x / / maker=a screen=9", "y / /", "z / / screen=1"]) == "x y z"
+}
+
+test "the listed phones come first, in their order, and the others follow by the preferences" {
+  rules = Rules { prefer: [:nearest("screen")] }
+  lab = ["w / / screen=7", "x / / screen=8", "y / / screen=6", "z / / screen=9"]
+  expect ranking(rules, "screen=6", lab, listed: "z x") == "z x y w"
+  expect ranking(rules, "screen=6", lab, listed: "gone x Z") == "x y w z"
+  expect ranking(rules, "screen=6", [], listed: "x") == ""
+}
+
+test "being listed doesn't make a phone qualify" {
+  rules = Rules { essential: names("os") }
+  lab = ["w / / os=ios nfc=true", "x / / os=android nfc=true", "y / / os=android", "z / /"]
+  phone = "os=android nfc=true"
+  expect ranking(rules, phone, lab, listed: "z w y") == "y x"
+  expect ranking(rules, phone, lab, own_essential: "nfc", listed: "z w y") == "x"
+  expect ranking(rules, "os=symbian", lab, listed: "z w y") == ""
 }
