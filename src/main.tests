@@ -419,6 +419,22 @@ test "a listed phone that differs in an essential property gets no run, even one
   })
 }
 
+test "a listed name that the lab lacks is passed over, with a warning" with scenarios {
+  with_tool(() => {
+    done = run_with_lists([listing("e", `["x"]`), listing("a", `["z", "c", "y"]`)], one_run, [
+      "b / 14 / screen=6.1",
+      "c / 14 / screen=5.4",
+    ])
+
+    expect_plans(done, 0, ["c / 14 / en"], "a -> c: 1 of 1 run\n")
+    expect done.stderr.lines().last_items(3) == [
+      "warning: the lab has no y to replace a",
+      "warning: the lab has no z to replace a",
+      "warning: the lab has no x to replace e",
+    ]
+  })
+}
+
 test "a null list, or one that names its own phone, is refused" with scenarios {
   with_tool(() => {
     lab: [Str] = ["a / 14 / screen=6.1", "b / 14 / screen=6.1"]

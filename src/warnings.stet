@@ -1,4 +1,4 @@
-// Points out where the lab describes phones differently from the plan, so that a rule may not work.
+// Points out where the lab's phones differ from what the plan says, so that a rule may not work.
 import printf
 import ./phones { Lab }
 import ./plan { Plan }
@@ -95,6 +95,27 @@ fn disagreements(old_plan: Plan, lab: Lab) -> Set<(Text, Text)> {
   found
 }
 
+// Each phone of the plan, with each name in its list that the lab has no phone of.
+fn missing_replacements(old_plan: Plan, lab: Lab) -> Set<(Text, Text)> {
+  claim every name: Text {
+    every listed: Text {
+      result.has((name, listed))
+        == (old_plan.phones.get(name) is some(phone)
+          and phone.replace_with.has(listed)
+          and not lab.phones.has(listed))
+    }
+  }
+
+  var found = Set<(Text, Text)>()
+  for name, phone in old_plan.phones {
+    for listed in phone.replace_with {
+      if not lab.phones.has(listed) { found.add((name, listed)) }
+    }
+  }
+
+  found
+}
+
 pub fn warnings(old_plan: Plan, lab: Lab) -> List<Text> {
   var lines = List<Text>()
   for property in unstated(old_plan, lab).keys().sorted() {
@@ -103,6 +124,10 @@ pub fn warnings(old_plan: Plan, lab: Lab) -> List<Text> {
 
   for (name, property) in disagreements(old_plan, lab).keys().sorted() {
     lines.push("warning: the plan and the lab disagree about {property} on {name}")
+  }
+
+  for (name, listed) in missing_replacements(old_plan, lab).keys().sorted() {
+    lines.push("warning: the lab has no {listed} to replace {name}")
   }
 
   // Names come from the files, and mustn't add a line or steer the terminal.

@@ -28,7 +28,7 @@ test "a property that matters and that no lab phone states is warned of once, in
     == ["warning: no phone in the lab states maker"]
 }
 
-test "disagreements come last, by phone and then by property" {
+test "disagreements come next, by phone and then by property" {
   expect warned(
     Rules { essential: names("os"), prefer: [:same("zoom")] },
     ["9 / os=ios nfc=true zoom=2 / nfc", "10 / os=ios /"],
@@ -60,4 +60,35 @@ test "a name can't add a line to the warnings" {
       "warning: no phone in the lab states x\u{fffd}\u{fffd}y",
       "warning: the plan and the lab disagree about os on a\u{fffd}b",
     ]
+}
+
+// Each old phone runs iOS, and is given by its name and the names in its list.
+fn warned_of_lists(rules: Rules, old_phones: [(Str, Str)], lab: [Str]) -> List<Text> {
+  described = Map.of(old_phones, ((name, listed)) => {
+    ("{name}", OldPhone { properties: properties_of("os=ios"), replace_with: names(listed) })
+  })
+
+  warnings(Plan { phones: described, rules, matrices: [] }, lab_of(lab))
+}
+
+test "listed names that the lab lacks come after the other warnings, by phone and then by name" {
+  expect warned_of_lists(
+    Rules { essential: names("os"), prefer: [:same("zoom")] },
+    [("9", "x 8 10"), ("10", "x Z 9")],
+    ["9 / / os=android", "z / /"],
+  )
+    == [
+      "warning: no phone in the lab states zoom",
+      "warning: the plan and the lab disagree about os on 9",
+      "warning: the lab has no Z to replace 10",
+      "warning: the lab has no x to replace 10",
+      "warning: the lab has no 10 to replace 9",
+      "warning: the lab has no 8 to replace 9",
+      "warning: the lab has no x to replace 9",
+    ]
+}
+
+test "a listed name can't add a line to the warnings, or steer the terminal" {
+  expect warned_of_lists(Rules {}, [("a\nb", "x\u{1b}y")], [])
+    == ["warning: the lab has no x\u{fffd}y to replace a\u{fffd}b"]
 }
