@@ -448,6 +448,7 @@ test "a null list, or one that names its own phone, is refused" with scenarios {
 test "the command's grids, report and exit code are the model's" (seed: u64) with scenarios {
   var world = worlds.some_world(seed)
   if each(false, true) { world = worlds.with_stand_ins(world, seed) }
+  if each(false, true) { world = worlds.with_lists(world, seed) }
   with_tool(() => {
     write_file("plan", world.plan_json())
     write_file("lab", world.lab_json())

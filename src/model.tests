@@ -8,7 +8,7 @@ import ./report
 import ./warnings
 import ./worlds {
   Lists, Matrix, Phone, Point, Property, Rule, World, fields, name_of, some_plain_world, some_world,
-  system_names, with_point_releases, with_stand_ins,
+  system_names, with_lists, with_point_releases, with_stand_ins,
 }
 
 fn points_in(lists: Lists) -> List<Point> {
@@ -73,6 +73,13 @@ fn penalties(world: World, replaced: Phone, other: Phone) -> Text {
   world.prefer.map(rule => "{penalty(rule, replaced, other)}").join("")
 }
 
+// The listed ones come first, in that order, and then the others do by the preferences.
+fn in_turn(world: World, replaced: Phone, phones: [Phone]) -> List<Phone> {
+  others = phones.filter(phone => not replaced.replace_with.has(phone.id))
+  replaced.replace_with.flat_map(id => phones.filter(phone => phone.id == id))
+    + others.sorted_by(phone => penalties(world, replaced, phone))
+}
+
 // Each version in hundredths, so that 1.9 is 109 and 1.10 is 110.
 table version(name: Str) -> Int? {
   "0"              => 0
@@ -117,13 +124,10 @@ fn fate_of(world: World, matrix: Matrix, point: Point) -> Fate {
 
   able = alike.filter(phone => phone.systems.has(point[1]))
   allowed = able.filter(phone => not is_excluded(matrix, on_phone(point, phone.id)))
-  if allowed.min_by(phone => penalties(world, replaced, phone)) is some(best) {
-    return :moved(best.id)
-  }
+  if in_turn(world, replaced, allowed).first() is some(best) { return :moved(best.id) }
 
   if not matrix.exact.has(point[1]) {
-    phones = world.lab.filter(phone => phone.id == point[0])
-      + alike.sorted_by(phone => penalties(world, replaced, phone))
+    phones = world.lab.filter(phone => phone.id == point[0]) + in_turn(world, replaced, alike)
     systems = stand_ins(world, point[1])
     choices = phones.flat_map(phone => {
       systems
@@ -394,6 +398,14 @@ fn warning_lines(world: World) -> List<Text> {
     }
   }
 
+  for phone in world.old_phones {
+    for id in 0..10 {
+      if phone.replace_with.has(id) and world.lab.all(other => other.id != id) {
+        lines.push("warning: the lab has no {id} to replace {phone.id}")
+      }
+    }
+  }
+
   lines
 }
 
@@ -442,4 +454,11 @@ test "so are they with stand-ins" (seed: u64) {
 
 test "so are they when stand-ins take the place of whole systems" (seed: u64) {
   expect_model_conversion(with_point_releases(some_plain_world(seed), seed))
+}
+
+test "so are they when phones list their replacements" (seed: u64) {
+  set_time_limit(120s)
+  var world = if each(false, true) { some_plain_world(seed) } else { some_world(seed) }
+  if each(false, true) { world = with_stand_ins(world, seed) }
+  expect_model_conversion(with_lists(world, seed))
 }

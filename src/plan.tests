@@ -245,3 +245,23 @@ test "allowing stand-ins changes only runs that would have been lost" (seed: u64
     }
   }
 }
+
+test "a list changes nothing but where a run goes that has to leave its phone" (seed: u64) {
+  var world = worlds.some_world(seed)
+  if each(false, true) { world = worlds.with_stand_ins(world, seed) }
+  unlisted = input.read_plan(world.plan_json())
+  plan = input.read_plan(worlds.with_lists(world, seed).plan_json())
+  lab = input.read_lab(world.lab_json(), plan.rules)
+  for matrix in plan.matrices {
+    outcomes = plan.convert(matrix, lab).outcomes
+    for run, before in unlisted.convert(matrix, lab).outcomes {
+      if outcomes[run] == before { continue }
+      listed = plan.phones[run.device].replace_with
+      expect match (before, outcomes[run]) {
+        (:moved(_), :moved(device)) => listed.has(device)
+        (:changed(from, _), :changed(device, _)) => from != run.device and listed.has(device)
+        else => false
+      }
+    }
+  }
+}

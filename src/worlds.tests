@@ -32,13 +32,14 @@ table spellings(property: Property) -> List<Text> {
   :screen => ["5.9", "6", "6.1", "6.2"]
 }
 
-// A stated value is a position in its property's spellings. Only the plan uses `essential`, and
-// only the lab uses `systems`.
+// A stated value is a position in its property's spellings. Only the plan uses `essential` and
+// `replace_with`, and only the lab uses `systems`.
 pub data Phone {
   id: Int,
   stated: Map<Property, Int>,
   essential: List<Property>,
   systems: List<Int>,
+  replace_with: List<Int> = [],
 }
 
 pub type Rule = same(Property) | nearest_screen
@@ -217,6 +218,17 @@ pub fn with_point_releases(take world: World, seed: u64) -> World {
   world
 }
 
+// Gives most of the plan's phones a list of replacements. No lab has phone 6.
+pub fn with_lists(take world: World, seed: u64) -> World {
+  var rng = random.new(seed +% 2)
+  for edit phone in world.old_phones {
+    if rng.below(4) == 0 { continue }
+    phone.replace_with = some_below(edit rng, 7).filter(id => id != phone.id)
+  }
+
+  world
+}
+
 fn quoted(axis: Int, values: [Int]) -> Text {
   json.encode(values.map(value => name_of(axis, value)))
 }
@@ -237,6 +249,16 @@ fn Phone.entry(self, more: Str) -> Text {
   "\"{@id}\": \{\"properties\": \{{stated.join(", ")}}, {more}}"
 }
 
+fn Phone.plan_entry(self) -> Text {
+  listed = if @replace_with.is_empty() {
+    ""
+  } else {
+    ", \"replace_with\": {quoted(0, @replace_with)}"
+  }
+
+  @entry("\"essential\": {names_json(@essential)}{listed}")
+}
+
 fn Matrix.json(self) -> Text {
   exceptions = "\"add\": [{objects(@additions)}], \"exclude\": [{objects(@exclusions)}]"
   exact = if @exact.is_empty() { "" } else { ", \"exact_systems\": {quoted(1, @exact)}" }
@@ -251,7 +273,7 @@ fn World.systems_member(self) -> Text {
 }
 
 pub fn World.plan_json(self) -> Text {
-  phones = @old_phones.map(phone => phone.entry("\"essential\": {names_json(phone.essential)}"))
+  phones = @old_phones.map(phone => phone.plan_entry())
   prefer = @prefer.map(rule => match rule {
     :same(property) => "\{\"same\": \"{property.name}\"}"
     :nearest_screen => "\{\"nearest\": \"screen\"}"
