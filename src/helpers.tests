@@ -17,7 +17,7 @@ pub fn grid_of(text: Str) -> Grid {
   Grid { devices, systems, languages, orientations }
 }
 
-fn unless_empty(values: Set<Text>) -> Set<Text>? {
+pub fn unless_empty(values: Set<Text>) -> Set<Text>? {
   if values.is_empty() { none } else { values }
 }
 

@@ -37,12 +37,8 @@ data WrittenMatrix {
 
 WrittenMatrix is Json { null_is_none = false }
 
-data WrittenPhone { properties: Properties, essential: Set<Text> = Set(), replace_with: Names? }
-
-WrittenPhone is Json { null_is_none = false }
-
 data WrittenPlan is Json {
-  phones: Map<Text, WrittenPhone>,
+  phones: Map<Text, OldPhone>,
   rules: Rules = Rules {},
   matrices: List<WrittenMatrix>,
 }
@@ -79,11 +75,6 @@ fn WrittenMatrix.matrix(self) -> Matrix {
     exclusions: @exclude.map(exclusion => exclusion.pattern()),
     exact_systems: @exact_systems else Set(),
   }
-}
-
-fn WrittenPhone.phone(take self) -> OldPhone {
-  WrittenPhone { properties, essential, replace_with } = take self
-  OldPhone { properties, essential, replace_with: replace_with else Set() }
 }
 
 // A misspelled field is an error, since skipping "exclude" or "essential" would change the runs.
@@ -143,8 +134,14 @@ fn check_stand_ins(rules: SystemRules) {
 
 fn check_replacements(plan: Plan) {
   for name, phone in plan.phones {
-    if phone.replace_with.position(name) is some(at) {
-      fail Invalid { reason: "phones.{name}.replace_with[{at}]: a phone can't replace itself" }
+    listed = phone.replace_with else continue
+    place = "phones.{name}.replace_with"
+    if Names.of(listed) is none {
+      fail Invalid { reason: "{place}: needs at least one value, and no blank ones" }
+    }
+
+    if listed.position(name) is some(at) {
+      fail Invalid { reason: "{place}[{at}]: a phone can't replace itself" }
     }
   }
 }
@@ -182,10 +179,7 @@ pub fn read_plan(text: Str) -> Plan {
   }
 
   WrittenPlan { phones, rules, matrices } = decode<WrittenPlan>(text)
-  var described = Map<Text, OldPhone>()
-  for (name, written) in take phones.into_list() { described.put(name, written.phone()) }
-
-  plan = Plan { phones: described, rules, matrices: matrices.map(written => written.matrix()) }
+  plan = Plan { phones, rules, matrices: matrices.map(written => written.matrix()) }
   check_matrices(plan)
   check_properties(plan)
   check_stand_ins(plan.rules.systems)

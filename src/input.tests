@@ -150,8 +150,8 @@ fn b_replaced_with(listed: Str) -> Text { "\"b\": \{\"replace_with\": {listed}, 
 
 test "a phone's replacements are read in order, and the plan needn't describe them" {
   plan = read_plan(sample.replace(`"b": {`, b_replaced_with(`["z", "a", "B"]`)))
-  expect plan.phones["b"].replace_with.keys() == ["z", "a", "B"]
-  expect plan.phones["a"].replace_with.is_empty()
+  expect plan.phones["b"].replace_with?.keys() == ["z", "a", "B"]
+  expect plan.phones["a"].replace_with is none
 }
 
 test "a malformed list of replacements is refused, with the place" {

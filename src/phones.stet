@@ -15,8 +15,10 @@ pub type Properties = Map<Text, Value>
 pub data OldPhone {
   properties: Properties,
   essential: Set<Text> = Set(),  // These add to the properties that are essential for every phone.
-  replace_with: Set<Text> = Set(),  // The substitutes to try first, in order, if they qualify.
+  replace_with: Set<Text>? = none,  // The substitutes to try first, in order, if they qualify.
 }
+
+pub OldPhone is Json { null_is_none = false }
 
 pub data LabPhone { systems: Set<Text>, properties: Properties = Map() }
 pub data Lab is Json { phones: Map<Text, LabPhone> }
@@ -107,9 +109,11 @@ spec fn Rules.sorts_before(self, phone: OldPhone, lab: Lab, name: Text, rival: T
   @prefers(phone, one, other) or (not @prefers(phone, other, one) and lab.lists_before(name, rival))
 }
 
+spec fn OldPhone.position(self, name: Text) -> Int? { (try @replace_with).position(name) }
+
 // The old phone's own list comes first, whatever the preferences say.
 pub spec fn Rules.ranks_before(self, phone: OldPhone, lab: Lab, name: Text, rival: Text) -> Bool {
-  match (phone.replace_with.position(name), phone.replace_with.position(rival)) {
+  match (phone.position(name), phone.position(rival)) {
     (some(at), some(rival_at)) => at < rival_at
     (some(_), none) => true
     (none, some(_)) => false
@@ -204,11 +208,10 @@ pub fn Rules.ranked_substitutes(self, phone: OldPhone, lab: Lab) -> List<Text> {
   }
 
   sorted = @sorted_substitutes(phone, lab)
-  if phone.replace_with.is_empty() { return sorted }
-
-  listed = phone.replace_with.keys().filter(name => {
+  listed = phone.replace_with else return sorted
+  first = listed.keys().filter(name => {
     lab.phones.get(name) is some(other) and @qualifies(phone, other)
   })
 
-  listed + sorted.filter(name => not phone.replace_with.has(name))
+  first + sorted.filter(name => not listed.has(name))
 }

@@ -1,4 +1,4 @@
-import ./helpers { lab_of, names, properties_of }
+import ./helpers { lab_of, names, properties_of, unless_empty }
 
 fn ranking(
   rules: Rules,
@@ -10,7 +10,7 @@ fn ranking(
   phone = OldPhone {
     properties: properties_of(properties),
     essential: names(own_essential),
-    replace_with: names(listed),
+    replace_with: unless_empty(names(listed)),
   }
 
   rules.ranked_substitutes(phone, lab_of(lab)).join(" ")

@@ -256,7 +256,7 @@ test "a list changes nothing but where a run goes that has to leave its phone" (
     outcomes = plan.convert(matrix, lab).outcomes
     for run, before in unlisted.convert(matrix, lab).outcomes {
       if outcomes[run] == before { continue }
-      listed = plan.phones[run.device].replace_with
+      listed = plan.phones[run.device].replace_with else Set()
       expect match (before, outcomes[run]) {
         (:moved(_), :moved(device)) => listed.has(device)
         (:changed(from, _), :changed(device, _)) => from != run.device and listed.has(device)

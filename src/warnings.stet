@@ -98,18 +98,20 @@ fn disagreements(old_plan: Plan, lab: Lab) -> Set<(Text, Text)> {
 // Each phone of the plan, with each name in its list that the lab has no phone of.
 fn missing_replacements(old_plan: Plan, lab: Lab) -> Set<(Text, Text)> {
   claim every name: Text {
-    every listed: Text {
-      result.has((name, listed))
+    every missing: Text {
+      result.has((name, missing))
         == (old_plan.phones.get(name) is some(phone)
-          and phone.replace_with.has(listed)
-          and not lab.phones.has(listed))
+          and phone.replace_with is some(listed)
+          and listed.has(missing)
+          and not lab.phones.has(missing))
     }
   }
 
   var found = Set<(Text, Text)>()
   for name, phone in old_plan.phones {
-    for listed in phone.replace_with {
-      if not lab.phones.has(listed) { found.add((name, listed)) }
+    listed = phone.replace_with else continue
+    for replacement in listed {
+      if not lab.phones.has(replacement) { found.add((name, replacement)) }
     }
   }
 
@@ -126,8 +128,8 @@ pub fn warnings(old_plan: Plan, lab: Lab) -> List<Text> {
     lines.push("warning: the plan and the lab disagree about {property} on {name}")
   }
 
-  for (name, listed) in missing_replacements(old_plan, lab).keys().sorted() {
-    lines.push("warning: the lab has no {listed} to replace {name}")
+  for (name, missing) in missing_replacements(old_plan, lab).keys().sorted() {
+    lines.push("warning: the lab has no {missing} to replace {name}")
   }
 
   // Names come from the files, and mustn't add a line or steer the terminal.
