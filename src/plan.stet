@@ -449,3 +449,44 @@ pub fn Plan.convert(self, matrix: Matrix, lab: Lab) -> Conversion {
   grids = plain.shorter_list(written, outcomes, performed, greedy.size) else greedy
   Conversion { matrix, outcomes, grids }
 }
+
+spec fn Plan.differs_only_in_lists(self, other: Plan) -> Bool {
+  identical(@rules, other.rules) and every name: Text {
+    match (@phones.get(name), other.phones.get(name)) {
+      (some(phone), some(twin)) =>
+        identical(twin, OldPhone { ..phone, replace_with: twin.replace_with })
+      (none, none) => true
+      else => false
+    }
+  }
+}
+
+// Whatever `replace_with` says, the same runs are kept, the same change system and the same are
+// lost.
+pub proof fn lists_only_choose_the_phone(one: Plan, other: Plan, matrix: Matrix, lab: Lab) {
+  require one.differs_only_in_lists(other)
+  require one.describes_phones_of(matrix), other.describes_phones_of(matrix)
+  claim every run, outcome in one.convert(matrix, lab).outcomes {
+    other.convert(matrix, lab).outcomes.get(run) is some(counterpart) and match outcome {
+      :kept => counterpart is :kept
+      :moved(_) => counterpart is :moved(_)
+      :changed(_, _) => counterpart is :changed(_, _)
+      :lost(_) => counterpart is :lost(_)
+    }
+  }
+
+  prove every replaced: Text {
+    every device: Text {
+      one.matches_essentials(lab, replaced, device)
+        == other.matches_essentials(lab, replaced, device)
+    }
+  }
+
+  prove every run: Run {
+    one.is_stranded(matrix, lab, run) == other.is_stranded(matrix, lab, run)
+  }
+
+  prove every run: Run {
+    one.cannot_change(matrix, lab, run) == other.cannot_change(matrix, lab, run)
+  }
+}

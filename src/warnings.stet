@@ -95,22 +95,40 @@ fn disagreements(old_plan: Plan, lab: Lab) -> Set<(Text, Text)> {
   found
 }
 
+spec fn is_missing(old_plan: Plan, lab: Lab, name: Text, replacement: Text) -> Bool {
+  old_plan.phones.get(name) is some(phone)
+    and phone.replace_with is some(listed)
+    and listed.has(replacement)
+    and not lab.phones.has(replacement)
+}
+
 // Each phone of the plan, with each name in its list that the lab has no phone of.
 fn missing_replacements(old_plan: Plan, lab: Lab) -> Set<(Text, Text)> {
   claim every name: Text {
-    every missing: Text {
-      result.has((name, missing))
-        == (old_plan.phones.get(name) is some(phone)
-          and phone.replace_with is some(listed)
-          and listed.has(missing)
-          and not lab.phones.has(missing))
+    every replacement: Text {
+      result.has((name, replacement)) == is_missing(old_plan, lab, name, replacement)
     }
   }
 
   var found = Set<(Text, Text)>()
   for name, phone in old_plan.phones {
+    invariant every seen: Text {
+      every each: Text {
+        found.has((seen, each)) == (is_missing(old_plan, lab, seen, each) and not _rest.has(seen))
+      }
+    }
+
     listed = phone.replace_with else continue
+    spec before = found
     for replacement in listed {
+      invariant every seen: Text {
+        every each: Text {
+          found.has((seen, each))
+            == (before.has((seen, each))
+              or (seen == name and is_missing(old_plan, lab, name, each) and not _rest.has(each)))
+        }
+      }
+
       if not lab.phones.has(replacement) { found.add((name, replacement)) }
     }
   }
