@@ -32,11 +32,15 @@ A *run* is a device, a system, a language and an orientation. [The plan](example
   - `exact_systems` lists those of its systems, or its additions', whose runs never change system.
     They may still stand in for others.
 - `phones`, with the `properties` (text, numbers or Booleans) of every phone that a matrix uses.
+  - A phone may have a `replace_with`, such as `["iPhone 13 mini", "iPhone 14"]`. Those phones of the
+    lab rank first as its substitutes, in that order and in every matrix, whatever `prefer` says. They
+    still have to match the essential properties. One that doesn't, or that the lab lacks, is passed
+    over. A listed phone's own list doesn't count.
 - `rules`, which are optional.
   - `essential` lists the properties that a substitute has to match. A phone may list more in an
     `essential` of its own.
-  - `prefer` ranks the phones that qualify, by `{"same": PROPERTY}` and `{"nearest": PROPERTY}`.
-    Later rules break the ties of earlier ones, and then the lab's order does.
+  - `prefer` ranks the other phones that qualify, by `{"same": PROPERTY}` and
+    `{"nearest": PROPERTY}`. Later rules break the ties of earlier ones, and then the lab's order does.
   - `systems`, such as `{"instead": {"11": ["12", "13"]}, "same_major": true}`, gives a system
     *stand-ins*. Both fields are optional. The best are those that `instead` lists for it, in that
     order. With `same_major`, the lab's other versions with the same first number follow: those that
@@ -65,7 +69,12 @@ written instead.
 
 The report ends with a warning for each preferred or essential property that no phone of the lab
 states, and for each essential property to which the lab gives another value on a phone of the same
-name. That phone still keeps its runs. Warnings change neither the grids nor the exit code.
+name. That phone still keeps its runs. Last comes one for each name in a `replace_with` that the lab
+lacks, in case it's misspelled:
+
+    warning: the lab has no iPhone 14 to replace iPhone 12
+
+Warnings change neither the grids nor the exit code.
 
 ## How far to trust it
 **Proved,** for each matrix, from the plan and the lab as they were read to the grids before they're
@@ -73,8 +82,11 @@ written as JSON:
 - Every wanted run is kept, moved or marked as lost. It's kept whenever the lab offers it, and lost
   only if no phone can take it on its system or on a stand-in. The reason that's recorded for a loss
   is true.
-- A substitute matches every essential property, and ranks first among the phones that could take
-  the run, by the preferences and then the lab's order.
+- A substitute matches every essential property, even if it's listed in `replace_with`. It ranks
+  first among the phones that could take the run, by that list, then the preferences and then the
+  lab's order.
+- A list never loses a run. Two plans that differ only in `replace_with` keep the same runs, change
+  the system of the same runs and lose the same runs.
 - A run changes system only if no phone can take it on its own, only to one of that system's
   stand-ins, and never if that system is exact. It gets the first phone that can take it, in the order
   above, and that phone's best stand-in. Its language and orientation never change. Turning a name
@@ -88,7 +100,8 @@ written as JSON:
 
 **Proved of the report,** up to where it's turned into text: which runs moved to each substitute or
 stand-in and how many of them were merged, which were lost for each reason, which values are no longer
-tested, which additions were overruled, and which properties and phones are warned of.
+tested, which additions were overruled, and which properties, phones and missing replacements are
+warned of.
 
 **Proved of the command:**
 - If a conversion ends with 0 or 1, every matrix was converted, and writing the plans, every report
@@ -107,8 +120,9 @@ The proofs rely on Stet's libraries, for instance to tell whether two names are 
 - That the greedy grids are few, that grids are largest first and sorted, and that none is empty.
 - That `--out` holds the old plans or the new ones after a crash or a disk failure.
 
-Generated plans with several matrices, with and without stand-ins, are run through the command. Their
-grids, every line of their report and their exit code are compared with a separate model.
+Generated plans with several matrices, with and without stand-ins and lists of replacements, are run
+through the command. Their grids, every line of their report and their exit code are compared with a
+separate model.
 
 The list of grids isn't always the shortest possible. If the written grids overlap, or one of them is
 no longer complete, it can be longer than a matrix and its additions were.
@@ -119,3 +133,4 @@ tries, so 200,000 runs took 12 s when 200 exclusions ruled out all 200 lab phone
 Checking written grids that turn out to be fewer added 1 s and 100 MB to a million runs.
 A run that changes system has tried every phone that qualifies first, so a million runs that all
 changed took 4 s and 520 MB with 200 lab phones, and a million that mostly changed took 9 s with 500.
+A million runs of 1,000 phones that each listed 500 replacements took 4 s and 490 MB.
