@@ -77,46 +77,48 @@ lacks, in case it's misspelled:
 Warnings change neither the grids nor the exit code.
 
 ## How far to trust it
-**Proved,** for each matrix, from the plan and the lab as they were read to the grids before they're
-written as JSON:
+**Proved of each matrix's grids:**
 - Every wanted run is kept, moved or marked as lost. It's kept whenever the lab offers it, and lost
-  only if no phone can take it on its system or on a stand-in. The reason that's recorded for a loss
-  is true.
-- A substitute matches every essential property, even if it's listed in `replace_with`. It ranks
-  first among the phones that could take the run, by that list, then the preferences and then the
-  lab's order.
-- A list never loses a run. Two plans that differ only in `replace_with` keep the same runs, change
-  the system of the same runs and lose the same runs.
-- A run changes system only if no phone can take it on its own, only to one of that system's
-  stand-ins, and never if that system is exact. It gets the first phone that can take it, in the order
-  above, and that phone's best stand-in. Its language and orientation never change. Turning a name
-  such as "16.10" into a version's numbers is only tested.
-- The grids hold each kept or moved run exactly once, and nothing else.
-- No run in the grids is excluded, or needs a phone or a system that the lab lacks.
-- Written grids that stay complete and apart never come back as more grids, not counting those that
-  come to nothing. The greedy list gives way only to a shorter one.
-- Finding the grids for an accepted plan never stops with an internal error. That leaves out running
-  out of memory or stack, and a grid of 2^63 runs.
+  only if no phone can take it on its system or on a stand-in.
+- The grids hold each kept or moved run exactly once, and nothing else. A run's language and
+  orientation never change.
+- No run in the grids is excluded, or needs a phone or a system that the lab lacks. An exclusion
+  matches names exactly, so excluding "14" doesn't stop a run from moving to "14.0".
+- A substitute matches every essential property, even if it's listed in `replace_with`. A lab phone
+  with the run's own name isn't a substitute, and doesn't have to match.
+- A substitute is the best of the phones that could take the run: by `replace_with`, then by `prefer`,
+  and then by the lab's order.
+- `replace_with` never loses a run. Whatever the lists say, the same runs are kept, the same ones
+  change system and the same ones are lost.
+- A run changes system only if no phone can take it on its own system, only to one of that system's
+  stand-ins, and never if that system is exact. Its own phone is tried first, and then the substitutes,
+  best first. The first that can take it does so with its best stand-in.
+- If a matrix's own grid and its additions stay complete and share no run, you get no more grids than
+  you wrote, not counting any that have no runs left. You never get more than greedy merging gives.
+- Finding the grids for an accepted plan never stops with an internal error, unless it runs out of
+  memory or stack, or a grid has 2^63 runs.
 
-**Proved of the report,** up to where it's turned into text: which runs moved to each substitute or
-stand-in and how many of them were merged, which were lost for each reason, which values are no longer
-tested, which additions were overruled, and which properties, phones and missing replacements are
-warned of.
+**Proved of the findings that the report is written from:**
+- Which runs moved to each substitute or stand-in, and how many of them were merged.
+- Which runs were lost, and why.
+- Which values are no longer tested, and which added runs an exclusion removed.
+- Which properties, phones and missing replacements call for a warning.
 
 **Proved of the command:**
-- If a conversion ends with 0 or 1, every matrix was converted, and writing the plans, every report
-  and every warning succeeded. The code is 1 exactly when a matrix lost a run.
+- If a conversion exits with 0 or 1, every matrix was converted, and no write of the plans, the report
+  or the warnings failed. Of those two codes, it's 1 exactly when a run was lost.
 - It writes no file but the one that `--out` names, and only after it has accepted both inputs and
-  found that this file is neither of them.
+  found that this file is neither of them. It can't tell which file a piped input came from.
 
 The proofs rely on Stet's libraries, for instance to tell whether two names are the same file.
 
-**Only tested:**
+**Only tested,** though the rules above depend on some of these:
 - Reading the JSON, with its refusals and the axes that an addition leaves out.
 - Which names are versions, and that their numbers compare as numbers do.
-- That the JSON that's written holds all of the grids.
-- The report's text, its first line's counts and its list of possible misspellings, the warnings'
-  text and order, and that making them never stops with an internal error.
+- That the JSON that's written holds just the grids that were found.
+- That every finding and warning gets its line in the report, with the right words and in the right
+  order, and that making those lines never stops with an internal error.
+- The counts in the report's first line, and its list of possible misspellings.
 - That the greedy grids are few, that grids are largest first and sorted, and that none is empty.
 - That `--out` holds the old plans or the new ones after a crash or a disk failure.
 
