@@ -44,3 +44,40 @@ The first four follow README.md or NOTES.md, but could hurt a user.
 
 Two gaps that you've already accepted are still there. `--out F 2> F` loses the report, and 200,000
 runs with 20,000 exclusions took 85 s.
+
+## 2027-01-07, second review, at d2ef9d1
+**No bug found.** The program hasn't changed since the first review, so I looked where that one didn't.
+
+### What I tried
+- The rest of the report. For 5,000 generated plans, I replayed its lines on the old plan, and always
+  got just the runs of the new grids. The reasons for losses, the values no longer tested, the
+  overruled additions, the possible misspellings and the total of merged runs were right. I wrote 921
+  of the results back as plans, and each gave the same runs in no more grids.
+- How short the list is. On 1,500 plans with up to 8 exclusions and 6 additions, it had 4% more grids
+  in all than cutting up the written grids gives, and 40% more at worst. But see question 7.
+- Values and text: one number written in several ways, numbers against text and Booleans, wrong JSON
+  types in rules and labs, keys repeated through escapes, and every Unicode character in a name.
+- Files: odd arguments, names that are very long or aren't UTF-8, looping and dangling links, an input
+  reached through a descriptor, and 45 signals during a write. Those always left the old plans or the
+  new ones, and the old ones had a hidden temporary file beside them.
+- Size: 200 matrices of 50 phones with four preferences and a lab of 3,000 (6 s), 1,000 matrices of 100
+  phones with a lab of 1,000 (19 s, though no run moved), and 300 copies of an addition of 100,000
+  runs (7 s).
+
+### For the owner to decide
+These all follow README.md or NOTES.md, but could hurt a user. Questions 1 to 6 are still open.
+
+7. **Should one exclusion cost you all of the written grids?** `b c d / 12 14 15 / de` with the
+   additions `b d f / 15 / ja` and `e f / 13 14 / de en ja` gives three grids. Excluding just the run
+   `b / 12 / de` gives six, where splitting the first grid in two would give four. With 20 random
+   written grids that were apart, excluding one run typically gave 40, and at worst 67 where 23 would do.
+8. **Should a preference that can't work for a phone get a warning?** With `{"nearest": "screen"}`, a
+   phone that says `"scren": 6.1` goes to the lab's first phone, a 12.9-inch tablet, though the lab has
+   a 6.1-inch phone. The plan is accepted as long as another phone spells it right. Likewise,
+   `{"same": "maker"}` does nothing if the plan says "google" and the lab says "Google". Both moves are
+   reported, with no warning and exit 0.
+9. **Should an exclusion be pointed out if it names a stand-in that can't be used?** Take a matrix whose
+   only system is "14", which is exact, and the mistyped exclusion
+   `{"systems": ["14.0"], "languages": ["ar"]}`. The Arabic runs stay in the grids, and the report lists
+   "14.0" as a possible misspelling. With `same_major` and any lab phone that has "14.0", that line
+   disappears, though the exclusion still can't match any run.
