@@ -276,6 +276,46 @@ test "a run that's excluded on every stand-in is lost, with that reason" with sc
   })
 }
 
+const no_arabic_on_14 = `"name": "m", "exclude": [{"systems": ["14"], "languages": ["ar"]}], `
+
+test "a run doesn't move to an excluded version that the lab writes differently" with scenarios {
+  with_tool(() => {
+    done = run_with_stand_ins(
+      same_major,
+      [no_arabic_on_14 + `"systems": ["14", "14.1"], "languages": ["ar", "en"]`],
+      ["a / 14.0 /"],
+    )
+
+    reason = "a: 1 run, excluded with every system that could stand in"
+    expect_plans(done, 1, ["a / 14.0 / en"], reason)
+  })
+}
+
+test "it goes to the next stand-in, even without `same_major`" with scenarios {
+  with_tool(() => {
+    done = run_with_stand_ins(
+      `{"instead": {"13": ["14.0", "15"]}}`,
+      [no_arabic_on_14 + `"systems": ["13"], "languages": ["ar", "de", "en"]`],
+      ["a / 14.0 15 /"],
+    )
+
+    expect_plans(done, 0, ["a / 14.0 / de en, a / 15 / ar"], "a / 13 -> a / 15: 1 of 3 runs")
+  })
+}
+
+test "a run that keeps its system is excluded only by that very name" with scenarios {
+  with_tool(() => {
+    done = run_with_stand_ins(
+      same_major,
+      [no_arabic_on_14 + `"systems": ["14.0", "14.1"], "languages": ["ar", "en"]`],
+      ["a / 14.0 /"],
+    )
+
+    expect_plans(done, 1, ["a / 14.0 / ar en"], "4 runs wanted (2 kept, 1 moved, 1 lost)")
+    expect done.stderr.contains("(misspelled?):\n    systems: 14\n")
+  })
+}
+
 test "a system is exact only in the matrix that says so, which has to list it" with scenarios {
   with_tool(() => {
     axes = `"systems": ["15.0", "16.4"], "languages": ["en"], `
