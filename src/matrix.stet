@@ -1,5 +1,6 @@
 // A matrix of the old plan, and the runs that it stands for.
 import ./grid { Axis, Grid, Run }
+import ./systems { is_same_system }
 
 // Matches a run that has one of the listed values on every axis that's given.
 pub data Pattern {
@@ -56,6 +57,15 @@ pub fn Matrix.listed(self, axis: Axis) -> Set<Text> {
 
 pub fn Matrix.excludes(self, run: Run) -> Bool {
   @exclusions.any(exclusion => exclusion.matches(run))
+}
+
+// Whether the run is excluded under any way of writing its system's version.
+pub spec fn Matrix.excludes_version(self, run: Run) -> Bool {
+  any exclusion in @exclusions {
+    any system: Text {
+      is_same_system(system, run.system) and exclusion.matches(Run { ..run, system })
+    }
+  }
 }
 
 pub spec fn Matrix.wants(self, run: Run) -> Bool {

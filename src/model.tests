@@ -92,6 +92,14 @@ table version(name: Str) -> Int? {
   else             => none
 }
 
+// On a stand-in, an exclusion's system also matches any equal version.
+fn is_excluded_stand_in(matrix: Matrix, point: Point) -> Bool {
+  number = version(system_names[point[1]]) else return is_excluded(matrix, point)
+  List
+    .filled_by(system_names.size, system => on_system(point, point[0], system))
+    .any(other => version(system_names[other[1]]) == number and is_excluded(matrix, other))
+}
+
 fn lab_has(world: World, system: Int) -> Bool { world.lab.any(phone => phone.systems.has(system)) }
 
 fn stand_ins(world: World, system: Int) -> List<Int> {
@@ -135,7 +143,7 @@ fn fate_of(world: World, matrix: Matrix, point: Point) -> Fate {
         .map(system => on_system(point, phone.id, system))
     })
 
-    if choices.first_where(choice => not is_excluded(matrix, choice)) is some(choice) {
+    if choices.first_where(choice => not is_excluded_stand_in(matrix, choice)) is some(choice) {
       return :changed(choice[0], choice[1])
     }
 

@@ -431,6 +431,13 @@ pub fn Plan.convert(self, matrix: Matrix, lab: Lab) -> Conversion {
     }
   }
 
+  // No run moves to a stand-in on which it's excluded, however that version is written.
+  claim every wanted, outcome in result.outcomes {
+    if outcome.performed(wanted) is some(run) and run.system != wanted.system {
+      not matrix.excludes_version(run)
+    }
+  }
+
   // Written grids that stay complete and apart never come back as more grids.
   claim every after: List<Grid> {
     if stay_plain([matrix.base] + matrix.additions, result.outcomes, after) {

@@ -22,6 +22,11 @@ fn version_of(name: Str) -> Version? {
   numbers
 }
 
+// Whether they're one name, or two ways to write one version.
+pub spec fn is_same_system(one: Text, other: Text) -> Bool {
+  one == other or (version_of(one) is some(version) and version_of(other) == version)
+}
+
 spec fn shares_major(system: Text, other: Text) -> Bool {
   other != system
     and version_of(system) is some(wanted)
