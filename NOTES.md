@@ -9,7 +9,8 @@
 ## Rules that must always hold
 1. Every run that I want is in the new grids exactly once, on its own phone or its substitute and on
    its own system or a stand-in, unless it's reported as lost.
-2. No run that I excluded is in the new grids, not even by way of a substitute or a stand-in.
+2. No run that I excluded is in the new grids, not even by way of a substitute or a stand-in. No run
+   moves to a stand-in on which I excluded it, however that version is written.
 3. The grids hold nothing that I didn't ask for, and no phone or system that the lab doesn't offer.
 4. A substitute always matches the properties that I marked essential, even if I listed it in
    `replace_with`.
@@ -57,8 +58,10 @@
   with no matrices gets them too. They change neither the grids nor the exit code, unless they can't
   be written.
 - Names and text are compared exactly, so "14" isn't "14.0", and the text "8" isn't the number 8.
-  That goes for `instead`, `exact_systems`, `replace_with` and exclusions too. Only `same_major`
-  reads versions.
+  That goes for `instead`, `exact_systems`, `replace_with` and exclusions too. Versions are read
+  only by `same_major`, and by exclusions when a run would move to a stand-in. So an exclusion of "14"
+  can keep a run from moving to "14.0" and still be reported as a possible misspelling. That run
+  doesn't move even if the same run on "14.0" is wanted, and so performed anyway.
 - A property's number is exact. One with over six decimal places, or beyond about nine trillion, is
   refused.
 - A lab phone that doesn't state an essential property doesn't qualify. One that doesn't state a

@@ -57,7 +57,9 @@ A run keeps its phone if the lab offers that phone with that system. Otherwise i
 best-ranked phone that matches the essential properties, has the system and isn't excluded for that
 run. Only if there's none are stand-ins tried, on the run's own phone and then on the phones that
 qualify, by rank. The first that has a stand-in on which the run isn't excluded gets it, with its best
-such stand-in. The run counts as moved, and the report lists it under "Changed systems":
+such stand-in. Here, and only here, an exclusion's system also matches any equal version, so excluding
+"14" keeps a run from moving to "14.0". A run that changes system counts as moved, and the report
+lists it under "Changed systems":
 
     a / 16.4 -> c / 16.6: 2 of 4 runs, 1 merged with what c already runs
 
@@ -82,8 +84,9 @@ Warnings change neither the grids nor the exit code.
   only if no phone can take it on its system or on a stand-in.
 - The grids hold each kept or moved run exactly once, and nothing else. A run's language and
   orientation never change.
-- No run in the grids is excluded, or needs a phone or a system that the lab lacks. An exclusion
-  matches names exactly, so excluding "14" doesn't stop a run from moving to "14.0".
+- No run in the grids is excluded, or needs a phone or a system that the lab lacks. No run moves to
+  a stand-in on which it's excluded, however that version is written. For a run that keeps its system,
+  an exclusion matches names exactly.
 - A substitute matches every essential property, even if it's listed in `replace_with`. A lab phone
   with the run's own name isn't a substitute, and doesn't have to match.
 - A substitute is the best of the phones that could take the run: by `replace_with`, then by `prefer`,

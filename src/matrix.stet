@@ -1,6 +1,6 @@
 // A matrix of the old plan, and the runs that it stands for.
 import ./grid { Axis, Grid, Run }
-import ./systems { is_same_system }
+import ./systems { Spellings, is_same_system }
 
 // Matches a run that has one of the listed values on every axis that's given.
 pub data Pattern {
@@ -34,6 +34,24 @@ pub fn Pattern.matches(self, run: Run) -> Bool {
     and allows(@orientations, run.orientation)
 }
 
+pub fn matches_any(patterns: [Pattern], run: Run) -> Bool {
+  patterns.any(pattern => pattern.matches(run))
+}
+
+spec fn Pattern.matches_version(self, run: Run) -> Bool {
+  any system: Text {
+    is_same_system(system, run.system) and @matches(Run { ..run, system })
+  }
+}
+
+fn Pattern.widened(self, spellings: Spellings) -> Pattern {
+  claim every run: Run {
+    if spellings.knows(run.system) { result.matches(run) == @matches_version(run) }
+  }
+
+  Pattern { ..self, systems: @systems.map(listed => spellings.widen(listed)) }
+}
+
 pub data Matrix {
   name: Text,
   base: Grid,
@@ -55,17 +73,29 @@ pub fn Matrix.listed(self, axis: Axis) -> Set<Text> {
   values
 }
 
-pub fn Matrix.excludes(self, run: Run) -> Bool {
-  @exclusions.any(exclusion => exclusion.matches(run))
-}
+pub fn Matrix.excludes(self, run: Run) -> Bool { matches_any(@exclusions, run) }
 
 // Whether the run is excluded under any way of writing its system's version.
 pub spec fn Matrix.excludes_version(self, run: Run) -> Bool {
-  any exclusion in @exclusions {
-    any system: Text {
-      is_same_system(system, run.system) and exclusion.matches(Run { ..run, system })
+  any exclusion in @exclusions { exclusion.matches_version(run) }
+}
+
+// Whether, on this system, the patterns match just the runs that `excludes_version` does.
+pub spec fn Matrix.are_exclusions_on(self, stand_in: Text, patterns: [Pattern]) -> Bool {
+  every run: Run {
+    if run.system == stand_in {
+      @excludes_version(run) == any pattern in patterns { pattern.matches(run) }
     }
   }
+}
+
+// The exclusions for runs that move to these stand-ins. Each also names the stand-ins whose version
+// equals one of its systems', so that no version has to be read again for each run.
+pub fn Matrix.exclusions_on(self, stand_ins: Set<Text>) -> List<Pattern> {
+  claim every stand_in in stand_ins { @are_exclusions_on(stand_in, result) }
+
+  spellings = Spellings.of(stand_ins)
+  @exclusions.map(exclusion => exclusion.widened(spellings))
 }
 
 pub spec fn Matrix.wants(self, run: Run) -> Bool {

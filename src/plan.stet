@@ -1,7 +1,7 @@
 // The old plan, and its conversion into grids that the new lab can run.
 import ./cover { times_run }
 import ./grid { Grid, Run }
-import ./matrix { Matrix }
+import ./matrix { Matrix, Pattern, matches_any }
 import ./phones { Lab, OldPhone, Rules }
 import ./plain { has_runs, stay_plain }
 
@@ -35,9 +35,9 @@ spec fn has_phone_with(lab: Lab, device: Text, system: Text) -> Bool {
   lab.phones.get(device) is some(phone) and phone.systems.has(system)
 }
 
-spec fn can_take(run: Run, device: Text, matrix: Matrix, lab: Lab) -> Bool {
+spec fn can_take(run: Run, device: Text, exclusions: [Pattern], lab: Lab) -> Bool {
   has_phone_with(lab, device, run.system)
-    and every exclusion in matrix.exclusions { not exclusion.matches(Run { ..run, device }) }
+    and every exclusion in exclusions { not exclusion.matches(Run { ..run, device }) }
 }
 
 spec fn Plan.matches_essentials(self, lab: Lab, replaced: Text, device: Text) -> Bool {
@@ -48,7 +48,7 @@ spec fn Plan.matches_essentials(self, lab: Lab, replaced: Text, device: Text) ->
 
 // Whether the lab's phone `device` may perform `run` in place of the run's own phone.
 spec fn Plan.may_substitute(self, matrix: Matrix, lab: Lab, run: Run, device: Text) -> Bool {
-  @matches_essentials(lab, run.device, device) and can_take(run, device, matrix, lab)
+  @matches_essentials(lab, run.device, device) and can_take(run, device, matrix.exclusions, lab)
 }
 
 spec fn Plan.ranks_before(self, lab: Lab, replaced: Text, device: Text, rival: Text) -> Bool {
@@ -95,7 +95,7 @@ spec fn Plan.may_change(
   system: Text,
 ) -> Bool {
   @is_candidate(matrix, lab, run, device, system)
-    and can_take(Run { ..run, system }, device, matrix, lab)
+    and not matrix.excludes_version(Run { ..run, device, system })
 }
 
 // The run's own phone comes first, and then the others by rank. The phone's best stand-in is used.
@@ -181,13 +181,13 @@ fn place(run: Run, ranking: [Text], matrix: Matrix, lab: Lab) -> Outcome {
   claim if result is :moved(device) {
     any at in 0..ranking.size {
       ranking[at] == device
-        and can_take(run, device, matrix, lab)
-        and every earlier in 0..at { not can_take(run, ranking[earlier], matrix, lab) }
+        and can_take(run, device, matrix.exclusions, lab)
+        and every earlier in 0..at { not can_take(run, ranking[earlier], matrix.exclusions, lab) }
     }
   }
 
   claim if result is :lost(loss) {
-    (every device in ranking { not can_take(run, device, matrix, lab) })
+    (every device in ranking { not can_take(run, device, matrix.exclusions, lab) })
       and (loss is :no_match) == ranking.is_empty()
       and (loss is :all_excluded) == any device in ranking { lab.offers(device, run.system) }
   }
@@ -204,26 +204,38 @@ fn place(run: Run, ranking: [Text], matrix: Matrix, lab: Lab) -> Outcome {
   :lost(loss)
 }
 
-spec fn can_take_any(run: Run, device: Text, systems: [Text], matrix: Matrix, lab: Lab) -> Bool {
-  any system in systems { can_take(Run { ..run, system }, device, matrix, lab) }
+spec fn can_take_any(
+  run: Run,
+  device: Text,
+  systems: [Text],
+  exclusions: [Pattern],
+  lab: Lab,
+) -> Bool {
+  any system in systems { can_take(Run { ..run, system }, device, exclusions, lab) }
 }
 
-fn best_stand_in(run: Run, device: Text, stand_ins: [Text], matrix: Matrix, lab: Lab) -> Text? {
+fn best_stand_in(
+  run: Run,
+  device: Text,
+  stand_ins: [Text],
+  exclusions: [Pattern],
+  lab: Lab,
+) -> Text? {
   claim if result is some(system) {
     any at in 0..stand_ins.size {
       stand_ins[at] == system
-        and can_take(Run { ..run, system }, device, matrix, lab)
+        and can_take(Run { ..run, system }, device, exclusions, lab)
         and every earlier in 0..at {
-          not can_take(Run { ..run, system: stand_ins[earlier] }, device, matrix, lab)
+          not can_take(Run { ..run, system: stand_ins[earlier] }, device, exclusions, lab)
         }
     }
   }
 
-  claim if result is none { not can_take_any(run, device, stand_ins, matrix, lab) }
+  claim if result is none { not can_take_any(run, device, stand_ins, exclusions, lab) }
 
   phone = try lab.phones.get(device)
   stand_ins.first_where(system => {
-    phone.systems.has(system) and not matrix.excludes(Run { ..run, device, system })
+    phone.systems.has(system) and not matches_any(exclusions, Run { ..run, device, system })
   })
 }
 
@@ -268,10 +280,12 @@ fn Plan.place_on_stand_in(
   loss: Loss,
   ranking: [Text],
   stand_ins: [Text],
+  exclusions: [Pattern],
   matrix: Matrix,
   lab: Lab,
 ) -> Outcome {
   proved require @is_ranking(lab, run.device, ranking), @are_stand_ins(lab, run.system, stand_ins)
+  proved require every system in stand_ins { matrix.are_exclusions_on(system, exclusions) }
   claim result is :changed(_, _) | :lost(_)
   claim if result is :changed(device, system) { @is_best_change(matrix, lab, run, device, system) }
   claim if result is :lost(reason) {
@@ -281,16 +295,16 @@ fn Plan.place_on_stand_in(
 
   if stand_ins.is_empty() or matrix.exact_systems.has(run.system) { return :lost(loss) }
 
-  if best_stand_in(run, run.device, stand_ins, matrix, lab) is some(system) {
+  if best_stand_in(run, run.device, stand_ins, exclusions, lab) is some(system) {
     return :changed(run.device, system)
   }
 
   for at, device in ranking {
     invariant every earlier in 0..at {
-      not can_take_any(run, ranking[earlier], stand_ins, matrix, lab)
+      not can_take_any(run, ranking[earlier], stand_ins, exclusions, lab)
     }
 
-    if best_stand_in(run, device, stand_ins, matrix, lab) is some(system) {
+    if best_stand_in(run, device, stand_ins, exclusions, lab) is some(system) {
       return :changed(device, system)
     }
   }
@@ -322,6 +336,16 @@ pub fn Plan.stand_ins(self, matrix: Matrix, lab: Lab) -> Map<Text, List<Text>> {
   found
 }
 
+pub fn all_stand_ins(by_system: Map<Text, List<Text>>) -> Set<Text> {
+  claim every _, listed in by_system {
+    every system in listed { result.has(system) }
+  }
+
+  var systems = Set<Text>()
+  for _, listed in by_system { systems.extend(listed) }
+  systems
+}
+
 pub spec fn Plan.describes_phones_of(self, matrix: Matrix) -> Bool {
   every run: Run {
     if matrix.wants(run) { @phones.has(run.device) }
@@ -335,6 +359,7 @@ fn Plan.place_all(self, matrix: Matrix, lab: Lab) -> Map<Run, Outcome> {
 
   var rankings = Map<Text, List<Text>>(), outcomes = Map<Run, Outcome>()
   stand_ins = @stand_ins(matrix, lab)
+  widened = matrix.exclusions_on(all_stand_ins(stand_ins))
   wanted = matrix.wanted_runs()
   for run in wanted {
     invariant every each: Run {
@@ -355,7 +380,7 @@ fn Plan.place_all(self, matrix: Matrix, lab: Lab) -> Map<Run, Outcome> {
     if outcome is :lost(loss) {
       prove ranking.is_empty() or @matches_essentials(lab, run.device, ranking[0])
       prove @explains(lab, run, loss) and @is_stranded(matrix, lab, run)
-      outcome = @place_on_stand_in(run, loss, ranking, stand_ins[run.system], matrix, lab)
+      outcome = @place_on_stand_in(run, loss, ranking, stand_ins[run.system], widened, matrix, lab)
     }
 
     prove @is_fair(matrix, lab, run, outcome)

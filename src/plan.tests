@@ -102,6 +102,25 @@ test "exclusions are matched against the run as it would be performed" {
     == [:changed("a", "13.2"), :changed("a", "13.6"), :changed("a", "13.6"), :changed("near", "13")]
 }
 
+test "on a stand-in, an exclusion matches every spelling, and the next phone is tried" {
+  excluded = each("14", "14.0", "014.00", "14.0.0.0")
+  lab: [Str] = ["a / 14.0 14.0.0 014 /", far]
+  expect converted("a / 14.1 / ar en / p", lab, exclusions: ["a / {excluded} / ar /"]).outcomes
+      .values()
+    == [:changed("far", "14"), :changed("a", "014")]
+}
+
+test "it matches no other version, and a name that isn't a version matches only itself" {
+  exclusions: [Str] = ["/ 14.0.1 140 1.4 14-beta 14. v14 / /"]
+  expect converted("a / 14.1 / en / p", ["a / 14.0 /"], exclusions).outcomes.values()
+    == [:changed("a", "14.0")]
+}
+
+test "a run that only changes phone isn't excluded by another spelling of its system" {
+  expect converted("a / 14 / en / p", [far], exclusions: ["/ 14.0 / /"]).outcomes.values()
+    == [:moved("far")]
+}
+
 test "an exact system never changes, though it may stand in for another" {
   expect converted("a / 13 13.1 14.1 / en / p", [far], exact: "13 14.1").outcomes.values()
     == [:moved("far"), :changed("far", "13"), :lost(:no_system)]

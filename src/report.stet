@@ -351,8 +351,7 @@ fn vanished_lines(conversion: Conversion) -> List<Text> {
 
 // The lab's systems that are stand-ins for those that the matrix lists.
 fn offered_stand_ins(matrix: Matrix, old_plan: Plan, lab: Lab) -> Set<Text> {
-  var systems = Set<Text>()
-  for _, stand_ins in old_plan.stand_ins(matrix, lab) { systems.extend(stand_ins) }
+  systems = plan.all_stand_ins(old_plan.stand_ins(matrix, lab))
   systems.filter(system => lab.phones.any((_, phone) => phone.systems.has(system)))
 }
 

@@ -27,6 +27,57 @@ pub spec fn is_same_system(one: Text, other: Text) -> Bool {
   one == other or (version_of(one) is some(version) and version_of(other) == version)
 }
 
+// The ways in which some systems write each version.
+pub type Spellings { by_version: Map<Version, Set<Text>> }
+  claim every version, names in @by_version {
+    every name in names { version_of(name) == version }
+  }
+
+// A name that isn't a version has no other spelling, so there's nothing to know of it.
+pub spec fn Spellings.knows(self, name: Text) -> Bool {
+  version = version_of(name) else return true
+  @by_version.get(version) is some(names) and names.has(name)
+}
+
+pub fn Spellings.of(systems: Set<Text>) -> Spellings {
+  claim every system in systems { result.knows(system) }
+
+  var spellings = Spellings { by_version: Map() }
+  for system in systems {
+    invariant every each in systems { _rest.has(each) or spellings.knows(each) }
+
+    version = version_of(system) else continue
+    spellings.by_version.get_or_insert(version, Set()).add(system)
+  }
+
+  spellings
+}
+
+// These systems, and the known spellings of their versions.
+pub fn Spellings.widen(self, systems: Set<Text>) -> Set<Text> {
+  claim every name: Text {
+    if @knows(name) {
+      result.has(name) == any system in systems { is_same_system(system, name) }
+    }
+  }
+
+  var widened = copy systems
+  for system in systems {
+    invariant every name: Text {
+      if @knows(name) {
+        widened.has(name)
+          == (systems.has(name)
+            or any seen in systems { not _rest.has(seen) and is_same_system(seen, name) })
+      }
+    }
+
+    version = version_of(system) else continue
+    if @by_version.get(version) is some(names) { widened.add_all(names) }
+  }
+
+  widened
+}
+
 spec fn shares_major(system: Text, other: Text) -> Bool {
   other != system
     and version_of(system) is some(wanted)
