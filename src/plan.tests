@@ -157,7 +157,7 @@ fn regridded(written: [Str], lab: [Str], exclusions: [Str] = []) -> List<Grid> {
 
   plan = Plan {
     phones: Map.of(
-      names("a b c d z").keys(),
+      names("a b c d e f z").keys(),
       name => (name, OldPhone { properties: properties_of("kind={name}") }),
     ),
     rules: Rules { essential: names("kind"), systems: SystemRules { same_major: true } },
@@ -221,6 +221,31 @@ test "a written grid that comes to nothing isn't counted, even if it's the matri
   nothing: Str = each("z / 12 / de / p", "a b / 12 13 / ja / p")
   all = if each(false, true) { [nothing] + written } else { written + [nothing] }
   expect regridded(all, four_phones, exclusions: ["/ / ja /"]) == written.map(text => grid_of(text))
+}
+
+test "excluding one run splits its own grid, and leaves the others whole" {
+  expect regridded(
+    ["b c d / 12 14 15 / de / p", "b d f / 15 / ja / p", "e f / 13 14 / de en ja / p"],
+    four_phones + ["e / 12 13 14 15 /", "f / 12 13 14 15 /"],
+    exclusions: ["b / 12 / de /"],
+  )
+    == [
+      grid_of("e f / 13 14 / de en ja / p"),
+      grid_of("c d / 12 14 15 / de / p"),
+      grid_of("b d f / 15 / ja / p"),
+      grid_of("b / 14 15 / de / p"),
+    ]
+}
+
+test "an addition that only repeats earlier runs costs no grid" {
+  written: [Str] = [
+    "a b c / 12 14 15 / de / p",
+    "d / 14 / de fr / p",
+    "c d / 14 / de / p",
+    "b c d / 13 15 / fr / p",
+  ]
+
+  expect regridded(written, four_phones) == [0, 3, 1].map(at => grid_of(written[at]))
 }
 
 test "written grids that are no fewer than the greedy ones don't replace them" {
