@@ -1,4 +1,5 @@
 import ./helpers { grid_of, run_of }
+import ./model { fewest_grids }
 
 fn runs_of(grids: [Str]) -> Set<Run> { Set.of(grids.flat_map(text => grid_of(text).runs().keys())) }
 
@@ -60,22 +61,6 @@ test "any runs are covered exactly, by grids that can't be merged, whatever thei
   }
 
   expect "{cover(Set.of(runs.keys().reversed()))}" == "{grids}"
-}
-
-// A slow model of the passes. Each grid is a text for each axis, with a digit for each value.
-fn fewest_grids(grids: [List<Text>], axes_left: [Int]) -> Int {
-  counts = axes_left.map(axis => {
-    groups = grids.group_by(grid => (grid[..axis] + grid[axis + 1..]).join("/"))
-    merged = groups.map((_, group) => {
-      var grid = copy group[0]
-      grid[axis] = group.map(member => copy member[axis]).sorted().join("")
-      grid
-    })
-
-    fewest_grids(merged, axes_left.filter(other => other != axis))
-  })
-
-  counts.min() else grids.size
 }
 
 test "the list is as short as the best order of passes makes it" (picks: Picks, is_dense: Bool) {

@@ -7,8 +7,8 @@ import ./output
 import ./report
 import ./warnings
 import ./worlds {
-  Lists, Matrix, Phone, Point, Property, Rule, World, fields, name_of, some_plain_world, some_world,
-  system_names, with_lists, with_point_releases, with_stand_ins,
+  Lists, Matrix, Phone, Point, Property, Rule, World, fields, name_of, some_plain_world,
+  some_ragged_world, some_world, system_names, with_lists, with_point_releases, with_stand_ins,
 }
 
 fn points_in(lists: Lists) -> List<Point> {
@@ -181,17 +181,53 @@ fn is_complete(points: [Point]) -> Bool {
   points_in(values).size == points.size
 }
 
-// How many written grids come to anything, if those are still complete and no two share a run.
-fn plain_count(world: World, matrix: Matrix) -> Int? {
-  parts = ([matrix.base] + matrix.additions)
+// What each written grid comes to, without those that come to nothing.
+fn written_parts(world: World, matrix: Matrix) -> List<List<Point>> {
+  ([matrix.base] + matrix.additions)
     .map(lists => {
       wanted = written_points(matrix, lists).filter(point => not is_excluded(matrix, point))
       performed_for(world, matrix, wanted)
     })
     .filter(part => not part.is_empty())
+}
 
+// How many written grids come to anything, if those are still complete and no two share a run.
+fn plain_count(world: World, matrix: Matrix) -> Int? {
+  parts = written_parts(world, matrix)
   are_apart = parts.sum(part => part.size) == performed_points(world, matrix).size
   if are_apart and parts.all(part => is_complete(part)) { parts.size } else { none }
+}
+
+// Greedy merging's passes. Each grid is a text for each axis, with a digit for each value.
+pub fn fewest_grids(grids: [List<Text>], axes_left: [Int]) -> Int {
+  counts = axes_left.map(axis => {
+    groups = grids.group_by(grid => (grid[..axis] + grid[axis + 1..]).join("/"))
+    merged = groups.map((_, group) => {
+      var grid = copy group[0]
+      grid[axis] = group.map(member => copy member[axis]).sorted().join("")
+      grid
+    })
+
+    fewest_grids(merged, axes_left.filter(other => other != axis))
+  })
+
+  counts.min() else grids.size
+}
+
+fn greedy_count(points: [Point]) -> Int {
+  fewest_grids(points.map(point => point.map(value => "{value}")), [0, 1, 2, 3])
+}
+
+// The runs are merged all together, or one written grid at a time, whichever gives fewer grids.
+fn expected_count(world: World, matrix: Matrix) -> Int {
+  var earlier = List<Point>(), count = 0
+  for part in written_parts(world, matrix) {
+    own = part.filter(point => not earlier.has(point))
+    count += greedy_count(own)
+    earlier.append(own)
+  }
+
+  min(count, greedy_count(earlier))
 }
 
 fn lost_points(world: World, matrix: Matrix) -> List<Point> {
@@ -425,6 +461,7 @@ fn expect_model_output(world: World, plans_json: Str, report_text: Str) {
   for at, matrix in world.matrices {
     expect spelled(written[at].points()) == spelled(performed_points(world, matrix))
     if plain_count(world, matrix) is some(most) { expect written[at].grids.size <= most }
+    expect written[at].grids.size == expected_count(world, matrix)
     lines.append(report_lines(world, matrix, written[at].grids.size))
   }
 
@@ -452,6 +489,10 @@ fn expect_model_conversion(world: World) {
 
 test "the written grids and the report are the model's" (seed: u64) {
   expect_model_conversion(if each(false, true) { some_plain_world(seed) } else { some_world(seed) })
+}
+
+test "so are they when written grids have holes and overlap" (seed: u64) {
+  expect_model_conversion(some_ragged_world(seed))
 }
 
 test "so are they with stand-ins" (seed: u64) {

@@ -275,6 +275,31 @@ test "the grids are the greedy ones or fewer, and are in the same order either w
   }
 }
 
+test "each run is merged with its first written grid, if that gives fewer grids" (seed: u64) {
+  var world = worlds.some_ragged_world(seed)
+  if each(false, true) { world = worlds.with_stand_ins(world, seed) }
+  plan = input.read_plan(world.plan_json())
+  lab = input.read_lab(world.lab_json(), plan.rules)
+  for matrix in plan.matrices {
+    conversion = plan.convert(matrix, lab)
+    var owners = Map<Run, Int>()
+    for at, written in reverse [matrix.base] + matrix.additions {
+      for wanted, outcome in conversion.outcomes {
+        if written.has(wanted) and outcome.performed(wanted) is some(run) { owners[run] = at }
+      }
+    }
+
+    together = cover.cover(Set.of(owners.keys()))
+    separate = owners.keys()
+      .group_by(run => owners[run])
+      .values()
+      .flat_map(runs => cover.cover(Set.of(runs)))
+      .sorted_by(grid => (-grid.size(), first_run(grid)))
+    expected = if separate.size < together.size { separate } else { together }
+    expect "{conversion.grids}" == "{expected}"
+  }
+}
+
 test "allowing stand-ins changes only runs that would have been lost" (seed: u64) {
   world = worlds.with_stand_ins(worlds.some_world(seed), seed)
   plan = input.read_plan(world.plan_json())

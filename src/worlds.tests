@@ -166,6 +166,22 @@ pub fn some_plain_world(seed: u64) -> World {
   world
 }
 
+// Its written grids may overlap, and each matrix's own has a hole. There are many languages and
+// orientations, so that merging one written grid at a time often beats merging them all together.
+pub fn some_ragged_world(seed: u64) -> World {
+  var world = some_plain_world(seed), rng = random.new(seed +% 3)
+  world.matrices = List.filled_by(2, at => {
+    grids = List.filled_by(4, _ => {
+      some_lists(edit rng, [3, 4, 8, 6], false).map(values => copy values.first_items(3))
+    })
+
+    hole = grids[0].map(values => copy values[..1])
+    Matrix { name: "m{at}", base: grids[0], additions: copy grids[1..], exclusions: [hole] }
+  })
+
+  world
+}
+
 pub fn Matrix.systems(self) -> List<Int> {
   Set.of(([@base] + @additions).flat_map(lists => lists[1])).keys()
 }
