@@ -8,7 +8,7 @@
 
 ## Rules that must always hold
 1. Every run that I want is in the new grids exactly once, on its own phone or its substitute and on
-   its own system or a stand-in, unless it's reported as lost.
+   its own system or a stand-in, unless it's reported as lost, whichever way the grids were found.
 2. No run that I excluded is in the new grids, not even by way of a substitute or a stand-in. No run
    moves to a stand-in on which I excluded it, however that version is written.
 3. The grids hold nothing that I didn't ask for, and no phone or system that the lab doesn't offer.
@@ -34,8 +34,6 @@
   removes. To keep such a run, narrow the exclusion.
 - "Greedily" means merging everything that can be merged along one axis, and then along the next, in
   the order of axes that leaves the fewest grids. It doesn't mean taking the largest grid first.
-- The written grids replace the greedy ones only if they all stay complete and apart, and are fewer.
-  They're then not merged any further.
 - Each matrix is converted by itself. Its exclusions don't apply to the others, and a run that two
   matrices want is in both plans. A matrix with no runs left is written with no grids.
 - Every phone of the lab is taken to support every language and orientation.

@@ -65,9 +65,10 @@ lists it under "Changed systems":
 
 The 4 counts the wanted runs of `a` on 16.4. If no phone can take a run either way, it's lost.
 
-The runs are merged into grids greedily. But if a matrix's own grid and its additions are each still
-complete after exclusions, substitutions and losses, share no run, and make a shorter list, they're
-written instead.
+The runs are merged into grids greedily, all together. They're also merged one written grid at a time:
+the matrix's own, and then its additions in order. Each has the runs that it comes to after exclusions,
+substitutions, stand-ins and losses, less those that an earlier one has. If that gives fewer grids in
+all, those are written instead, and are merged no further.
 
 The report ends with a warning for each preferred or essential property that no phone of the lab
 states, and for each essential property to which the lab gives another value on a phone of the same
@@ -97,7 +98,8 @@ Warnings change neither the grids nor the exit code.
   stand-ins, and never if that system is exact. Its own phone is tried first, and then the substitutes,
   best first. The first that can take it does so with its best stand-in.
 - If a matrix's own grid and its additions stay complete and share no run, you get no more grids than
-  you wrote, not counting any that have no runs left. You never get more than greedy merging gives.
+  you wrote, not counting any that have no runs left. You never get more than merging all of the runs
+  together gives.
 - Finding the grids for an accepted plan never stops with an internal error, unless it runs out of
   memory or stack, or a grid has 2^63 runs.
 
@@ -122,6 +124,8 @@ The proofs rely on Stet's libraries, for instance to tell whether two names are 
 - That every finding and warning gets its line in the report, with the right words and in the right
   order, and that making those lines never stops with an internal error.
 - The counts in the report's first line, and its list of possible misspellings.
+- That you get the grids of merging one written grid at a time whenever they're fewer, even if the
+  written grids overlap or have holes.
 - That the greedy grids are few, that grids are largest first and sorted, and that none is empty.
 - That `--out` holds the old plans or the new ones after a crash or a disk failure.
 
@@ -130,12 +134,13 @@ through the command. Their grids, every line of their report and their exit code
 separate model.
 
 The list of grids isn't always the shortest possible. If the written grids overlap, or one of them is
-no longer complete, it can be longer than a matrix and its additions were.
+no longer complete, it can be longer than a matrix and its additions were. If they overlap, it can
+also depend on the order of the additions.
 
 Time grows with runs times exclusions: 200,000 runs with 200 exclusions took under 1 s, and a million
 with 1,000 took 8 s and 350 MB. A run goes through the exclusions again for each substitute that it
 tries, so 200,000 runs took 12 s when 200 exclusions ruled out all 200 lab phones for half of them.
-Checking written grids that turn out to be fewer added 1 s and 100 MB to a million runs.
+A matrix with additions takes up to about twice as long, since its runs are merged both ways.
 A run that changes system has tried every phone that qualifies first, so a million runs that all
 changed took 4 s and 520 MB with 200 lab phones, and a million that mostly changed took 9 s with 500.
 A million runs of 1,000 phones that each listed 500 replacements took 4 s and 490 MB.

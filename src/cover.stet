@@ -3,12 +3,19 @@
 // Each run starts as a grid of its own. A pass along one axis merges all grids that are the same on
 // the other three. After a pass along each axis, no two grids can be merged. The order of the
 // passes changes how many are left, so all 24 orders are tried.
-part proofs/cover
+part proofs/complete, proofs/cover
 
 import ./grid { Axis, Grid, Run }
 
 // How many times a lab that's given these grids performs the run.
 pub spec fn times_run(grids: [Grid], run: Run) -> Int { grids.count(grid => grid.has(run)) }
+
+// Whether these are just the runs of one grid.
+pub spec fn is_complete(runs: Set<Run>) -> Bool {
+  any whole: Grid {
+    every run: Run { runs.has(run) == whole.has(run) }
+  }
+}
 
 // A grid in the making, with a number for each axis. Before the pass along an axis, that's the
 // position of one value in the axis's names. Afterward, it's the position of a group of values.
@@ -30,10 +37,12 @@ fn with_number(block: Block, axis: AxisNumber, number: Int) -> Block {
 // Collects the values on one axis of the blocks that are the same on the rest.
 fn values_by_rest(blocks: [Block], axis: AxisNumber) -> Map<Block, List<Int>> {
   claim is_collected(blocks, axis, result)
+  claim if blocks.all_distinct(block => block) { has_no_repeats(result) }
 
   var found = Map<Block, List<Int>>()
   for at, block in blocks {
     invariant is_collected(blocks[..at], axis, found)
+    invariant if blocks.all_distinct(each => each) { has_no_repeats(found) }
 
     found.get_or_insert(with_number(block, axis, 0), []).push(block[axis])
   }
@@ -43,11 +52,16 @@ fn values_by_rest(blocks: [Block], axis: AxisNumber) -> Map<Block, List<Int>> {
 
 fn merge(before: [Block], axis: AxisNumber) -> (List<Block>, Groups) {
   claim is_merge(before, axis, result.0, result.1)
+  claim if are_complete(before) { agree_along(result.0, axis) }
 
   var blocks = List<Block>(), made = Groups()
   found = values_by_rest(before, axis)
   for rest, values in found {
     invariant is_numbered(found, axis, blocks, made)
+    invariant if is_one_group(found) {
+      made.size <= min(blocks.size, 1)
+        and every group in made { group == found.value_at(0).sorted() }
+    }
 
     group = values.sorted()
     made.add(group)
@@ -56,24 +70,30 @@ fn merge(before: [Block], axis: AxisNumber) -> (List<Block>, Groups) {
   }
 
   proof numbering_merges(before, axis, found, blocks, made)
+  proof complete_blocks_make_one_group(before, axis, found)
   (blocks, made)
 }
 
 fn Draft.merged_along(self, axis: AxisNumber) -> Draft {
   require @groups[axis] is none
   claim result.stands_for(self) and result.groups[axis] is not none
+  claim if @is_complete() { result.is_complete() }
+  claim if @blocks.is_empty() { result.blocks.is_empty() }
 
   (blocks, made) = merge(@blocks, axis)
   var groups = @groups
   groups[axis] = Frozen.of(made)
   merged = Draft { blocks, groups }
   proof pass_keeps_points(self, axis, merged)
+  proof pass_stays_complete(self, axis, merged)
   merged
 }
 
 // Makes the remaining passes in every order. Of the shortest results, it returns the first.
 fn Draft.finished(take self) -> Draft {
   claim result.stands_for(old self) and result.is_finished()
+  claim if (old self).is_complete() { result.is_complete() }
+  claim if (old self).blocks.is_empty() { result.blocks.is_empty() }
 
   var best: Draft? = none
   for axis in reverse 0..4 {
@@ -118,6 +138,8 @@ fn first_draft(runs: Set<Run>, names: [Set<Text>]) -> Draft {
   proved require every run in runs { is_named(run, names) }
   claim result.is_disjoint() and result.fits(names)
   claim every run: Run { result.has(point_of(run, names)) == runs.has(run) }
+  claim result.blocks.size == runs.size
+  claim if is_complete(runs) { result.is_complete() }
 
   var blocks = runs.map(run => block_of(run, names))
   prove blocks.all_distinct(block => block)
@@ -125,6 +147,7 @@ fn first_draft(runs: Set<Run>, names: [Set<Text>]) -> Draft {
   blocks.sort_by(block => (block[0], block[1], block[2], block[3]))
   prove blocks.all_distinct(block => block)
   prove every run: Run { blocks.has(point_of(run, names)) == runs.has(run) }
+  proof complete_runs_mix(blocks, runs, names)
   Draft { blocks, groups: [none, none, none, none] }
 }
 
@@ -158,11 +181,15 @@ fn Draft.grid(self, block: Block, names: [Set<Text>]) -> Grid {
 pub fn cover(runs: Set<Run>) -> List<Grid> {
   claim every run: Run { times_run(result, run) == Int(runs.has(run)) }
 
+  // A complete grid stays whole, and no runs need no grid.
+  claim if is_complete(runs) { result.size <= Int(not runs.is_empty()) }
+
   // It recurses four calls deep, and a grid's size only overflows if it has 2^63 runs.
   claim never panics except ["deep recursion", grid.Grid.size]
 
   names = Axis.all.map(axis => names_along(runs, axis))
   draft = first_draft(runs, names).finished()
+  proof ends_as_one_block(draft)
   var grids = draft.blocks.map(block => draft.grid(block, names))
   prove every run: Run { grids.count(grid => grid.has(run)) == Int(runs.has(run)) } by {
     counts_once(draft, point_of(run, names), grids, run)

@@ -406,6 +406,19 @@ spec fn Plan.stands_in_for(self, matrix: Matrix, lab: Lab, run: Run, wanted: Run
     and (run.device == wanted.device or @matches_essentials(lab, wanted.device, run.device))
 }
 
+proof fn fair_runs_are_allowed(
+  plan: Plan,
+  matrix: Matrix,
+  lab: Lab,
+  wanted: Run,
+  outcome: Outcome,
+) {
+  require matrix.wants(wanted), plan.is_fair(matrix, lab, wanted, outcome)
+  claim if outcome.performed(wanted) is some(run) {
+    every exclusion in matrix.exclusions { not exclusion.matches(run) }
+  }
+}
+
 pub fn Plan.convert(self, matrix: Matrix, lab: Lab) -> Conversion {
   proved require @describes_phones_of(matrix)
 
@@ -475,10 +488,15 @@ pub fn Plan.convert(self, matrix: Matrix, lab: Lab) -> Conversion {
     or result.grids.size < cover.cover(performed_runs(result.outcomes)).size
 
   outcomes = @place_all(matrix, lab)
-  performed = performed_runs(outcomes)
-  greedy = cover.cover(performed)
-  written = [matrix.base] + matrix.additions
-  grids = plain.shorter_list(written, outcomes, performed, greedy.size) else greedy
+  prove every wanted, outcome in outcomes {
+    if outcome.performed(wanted) is some(run) {
+      every exclusion in matrix.exclusions { not exclusion.matches(run) }
+    }
+  } by {
+    fair_runs_are_allowed(self, matrix, lab, wanted, outcome)
+  }
+
+  grids = plain.grids_for([matrix.base] + matrix.additions, outcomes, performed_runs(outcomes))
   Conversion { matrix, outcomes, grids }
 }
 
