@@ -475,6 +475,19 @@ test "a listed name that the lab lacks is passed over, with a warning" with scen
   })
 }
 
+test "a warning explains why a phone with a misspelled screen went to a tablet" with scenarios {
+  with_tool(() => {
+    done = run_with_lists(
+      [`"e": {"properties": {"screen": 6.1}}`, `"a": {"properties": {"scren": 6.1}}`],
+      one_run,
+      ["tablet / 14 / screen=12.9", "c / 14 / screen=6.1"],
+    )
+
+    warning = "warning: a doesn't state the preferred property screen\n"
+    expect_plans(done, 0, ["tablet / 14 / en"], warning)
+  })
+}
+
 test "a null list, or one that names its own phone, is refused" with scenarios {
   with_tool(() => {
     lab: [Str] = ["a / 14 / screen=6.1", "b / 14 / screen=6.1"]

@@ -92,3 +92,17 @@ test "a listed name can't add a line to the warnings, or steer the terminal" {
   expect warned_of_lists(Rules {}, [("a\nb", "x\u{1b}y")], [])
     == ["warning: the lab has no x\u{fffd}y to replace a\u{fffd}b"]
 }
+
+test "each phone that doesn't state a preferred property is warned of once, in order" {
+  expect warned(
+    Rules { prefer: [:nearest("screen"), :same("ram"), :nearest("ram")] },
+    ["e / screen=6.1 /", "a / scren=6.1 ram=4 /", "z / /"],
+    ["tablet / 14 / screen=12.9 ram=4", "c / 14 / screen=6.1 ram=4"],
+  )
+    == [
+      "warning: a doesn't state the preferred property screen",
+      "warning: e doesn't state the preferred property ram",
+      "warning: z doesn't state the preferred property ram",
+      "warning: z doesn't state the preferred property screen",
+    ]
+}
