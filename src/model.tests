@@ -419,14 +419,17 @@ fn report_lines(world: World, matrix: Matrix, grid_count: Int) -> List<Text> {
     + section("Excluded, but never listed (misspelled?):", unknown)
 }
 
+fn is_preferred(world: World, property: Property) -> Bool {
+  world.prefer.has(:same(property)) or (property is :screen and world.prefer.has(:nearest_screen))
+}
+
 fn warning_lines(world: World) -> List<Text> {
   var lines = List<Text>()
   by_name = [Property.maker, :nfc, :os, :screen]
   for property in by_name {
     matters = world.essential.has(property)
       or world.old_phones.any(phone => phone.essential.has(property))
-      or world.prefer.has(:same(property))
-      or (property is :screen and world.prefer.has(:nearest_screen))
+      or is_preferred(world, property)
     if matters and world.lab.all(phone => not phone.stated.has(property)) {
       lines.push("warning: no phone in the lab states {property.name}")
     }
@@ -446,6 +449,14 @@ fn warning_lines(world: World) -> List<Text> {
     for id in 0..10 {
       if phone.replace_with.has(id) and world.lab.all(other => other.id != id) {
         lines.push("warning: the lab has no {id} to replace {phone.id}")
+      }
+    }
+  }
+
+  for phone in world.old_phones {
+    for property in by_name {
+      if is_preferred(world, property) and not phone.stated.has(property) {
+        lines.push("warning: {phone.id} doesn't state the preferred property {property.name}")
       }
     }
   }
