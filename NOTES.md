@@ -50,8 +50,9 @@
   exact system never has that reason.
 - The report ends with warnings, each once for the whole plan. First come the preferred or essential
   properties that no lab phone states, and then the essential properties to which the lab gives
-  another value on a phone of the same name. Leaving one unstated isn't disagreeing. Last come the
+  another value on a phone of the same name. Leaving one unstated isn't disagreeing. Next come the
   names in `replace_with` that the lab lacks, sorted as text by the plan's phone and then by the name.
+  Each later kind is sorted as text by its lines' names, from left to right.
 - The warnings cover every phone that the plan describes, even one that no matrix uses, and a plan
   with no matrices gets them too. They change neither the grids nor the exit code, unless they can't
   be written.

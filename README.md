@@ -41,6 +41,7 @@ A *run* is a device, a system, a language and an orientation. [The plan](example
     `essential` of its own.
   - `prefer` ranks the other phones that qualify, by `{"same": PROPERTY}` and
     `{"nearest": PROPERTY}`. Later rules break the ties of earlier ones, and then the lab's order does.
+    Values are compared exactly, so "google" isn't "Google", and nothing warns of it.
   - `systems`, such as `{"instead": {"11": ["12", "13"]}, "same_major": true}`, gives a system
     *stand-ins*. Both fields are optional. The best are those that `instead` lists for it, in that
     order. With `same_major`, the lab's other versions with the same first number follow: those that
@@ -72,10 +73,14 @@ all, those are written instead, and are merged no further.
 
 The report ends with a warning for each preferred or essential property that no phone of the lab
 states, and for each essential property to which the lab gives another value on a phone of the same
-name. That phone still keeps its runs. Last comes one for each name in a `replace_with` that the lab
+name. That phone still keeps its runs. Next comes one for each name in a `replace_with` that the lab
 lacks, in case it's misspelled:
 
     warning: the lab has no iPhone 14 to replace iPhone 12
+
+Then comes one for each phone of the plan and each preferred property that it doesn't state:
+
+    warning: a doesn't state the preferred property screen
 
 Warnings change neither the grids nor the exit code.
 

@@ -3,6 +3,19 @@ import printf
 import ./phones { Lab }
 import ./plan { Plan }
 
+fn preferred(old_plan: Plan) -> Set<Text> {
+  claim every property: Text {
+    result.has(property)
+      == (old_plan.rules.prefer.has(:same(property))
+        or old_plan.rules.prefer.has(:nearest(property)))
+  }
+
+  Set.of(old_plan.rules.prefer.map(preference => {
+    (:same(property) | :nearest(property)) = preference
+    property
+  }))
+}
+
 fn essential_or_preferred(old_plan: Plan) -> Set<Text> {
   claim every property: Text {
     result.has(property)
@@ -24,12 +37,7 @@ fn essential_or_preferred(old_plan: Plan) -> Set<Text> {
     properties.add_all(phone.essential)
   }
 
-  properties.extend(old_plan.rules.prefer.map(preference => {
-    (:same(property) | :nearest(property)) = preference
-    property
-  }))
-
-  properties
+  properties.union(preferred(old_plan))
 }
 
 fn unstated(old_plan: Plan, lab: Lab) -> Set<Text> {
@@ -136,6 +144,39 @@ fn missing_replacements(old_plan: Plan, lab: Lab) -> Set<(Text, Text)> {
   found
 }
 
+spec fn is_skipped(old_plan: Plan, name: Text, property: Text) -> Bool {
+  old_plan.phones.get(name) is some(phone)
+    and (old_plan.rules.prefer.has(:same(property))
+      or old_plan.rules.prefer.has(:nearest(property)))
+    and not phone.properties.has(property)
+}
+
+// Each phone of the plan, with each preferred property that it doesn't state.
+fn skipped_preferences(old_plan: Plan) -> Set<(Text, Text)> {
+  claim every pair: (Text, Text) { result.has(pair) == is_skipped(old_plan, pair.0, pair.1) }
+
+  properties = preferred(old_plan)
+  var found = Set<(Text, Text)>()
+  for name, phone in old_plan.phones {
+    invariant every pair: (Text, Text) {
+      found.has(pair) == (is_skipped(old_plan, pair.0, pair.1) and not _rest.has(pair.0))
+    }
+
+    spec before = found
+    for property in properties {
+      invariant every pair: (Text, Text) {
+        found.has(pair)
+          == (before.has(pair)
+            or (pair.0 == name and is_skipped(old_plan, name, pair.1) and not _rest.has(pair.1)))
+      }
+
+      if not phone.properties.has(property) { found.add((name, property)) }
+    }
+  }
+
+  found
+}
+
 pub fn warnings(old_plan: Plan, lab: Lab) -> List<Text> {
   var lines = List<Text>()
   for property in unstated(old_plan, lab).keys().sorted() {
@@ -148,6 +189,10 @@ pub fn warnings(old_plan: Plan, lab: Lab) -> List<Text> {
 
   for (name, missing) in missing_replacements(old_plan, lab).keys().sorted() {
     lines.push("warning: the lab has no {missing} to replace {name}")
+  }
+
+  for (name, property) in skipped_preferences(old_plan).keys().sorted() {
+    lines.push("warning: {name} doesn't state the preferred property {property}")
   }
 
   // Names come from the files, and mustn't add a line or steer the terminal.

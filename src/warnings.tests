@@ -21,11 +21,13 @@ test "a property that matters and that no lab phone states is warned of once, in
   }
 
   old_phones: [Str] = ["a / os=ios maker=x screen=6 color=red /", "b / os=ios NFC=true / NFC os"]
-  expect warned(rules, old_phones, []) == ["NFC", "maker", "os", "screen"].map(
-    property => "warning: no phone in the lab states {property}"
-  )
+  of_b = ["maker", "screen"].map(name => "warning: b doesn't state the preferred property {name}")
+  expect warned(rules, old_phones, [])
+    == ["NFC", "maker", "os", "screen"].map(
+      property => "warning: no phone in the lab states {property}"
+    ) + of_b
   expect warned(rules, old_phones, ["x / / os=ios brand=x", "y / / screen=5 NFC=false"])
-    == ["warning: no phone in the lab states maker"]
+    == ["warning: no phone in the lab states maker"] + of_b
 }
 
 test "disagreements come next, by phone and then by property" {
@@ -39,6 +41,7 @@ test "disagreements come next, by phone and then by property" {
       "warning: the plan and the lab disagree about os on 10",
       "warning: the plan and the lab disagree about nfc on 9",
       "warning: the plan and the lab disagree about os on 9",
+      "warning: 10 doesn't state the preferred property zoom",
     ]
 }
 
@@ -47,7 +50,7 @@ test "only another value of a property that's essential for that phone is a disa
     Rules { essential: names("os"), prefer: [:same("maker")] },
     ["a / os=ios maker=x nfc=true /", "b / os=ios nfc=true screen=6.10 / nfc screen"],
     ["a / / maker=y nfc=false", "b / / os=ios nfc=true screen=6.1", "c / / os=android"],
-  ).is_empty()
+  ) == ["warning: b doesn't state the preferred property maker"]
 }
 
 test "a name can't add a line to the warnings" {
@@ -59,6 +62,7 @@ test "a name can't add a line to the warnings" {
     == [
       "warning: no phone in the lab states x\u{fffd}\u{fffd}y",
       "warning: the plan and the lab disagree about os on a\u{fffd}b",
+      "warning: a\u{fffd}b doesn't state the preferred property x\u{fffd}\u{fffd}y",
     ]
 }
 
@@ -85,6 +89,8 @@ test "listed names that the lab lacks come after the other warnings, by phone an
       "warning: the lab has no 10 to replace 9",
       "warning: the lab has no 8 to replace 9",
       "warning: the lab has no x to replace 9",
+      "warning: 10 doesn't state the preferred property zoom",
+      "warning: 9 doesn't state the preferred property zoom",
     ]
 }
 
