@@ -488,6 +488,31 @@ test "a warning explains why a phone with a misspelled screen went to a tablet" 
   })
 }
 
+test "a listed phone is warned of for each essential property that it doesn't match"
+    with scenarios {
+  with_tool(() => {
+    done = run_with_lists(
+      [
+        `
+          "a": {"properties": {"os": "ios", "nfc": true, "screen": 6.1}, "essential": ["nfc", "os"],
+                "replace_with": ["d", "x", "c"]}
+          `,
+      ],
+      one_run,
+      ["b / 14 / os=ios nfc=true screen=6.1", "c / 14 / os=iOS nfc=true", "d / 14 / nfc=false"],
+      more_rules: `, "essential": ["os"]`,
+    )
+
+    expect_plans(done, 0, ["b / 14 / en"], "a -> b: 1 of 1 run\n")
+    expect done.stderr.lines().last_items(4) == [
+      "warning: the lab has no x to replace a",
+      "warning: a can't be replaced by c, which doesn't match os",
+      "warning: a can't be replaced by d, which doesn't match nfc",
+      "warning: a can't be replaced by d, which doesn't match os",
+    ]
+  })
+}
+
 test "a null list, or one that names its own phone, is refused" with scenarios {
   with_tool(() => {
     lab: [Str] = ["a / 14 / screen=6.1", "b / 14 / screen=6.1"]
