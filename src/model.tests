@@ -461,6 +461,21 @@ fn warning_lines(world: World) -> List<Text> {
     }
   }
 
+  for phone in world.old_phones {
+    for other in world.lab.sorted_by(listed => listed.id) {
+      if not phone.replace_with.has(other.id) { continue }
+      for property in by_name {
+        if (world.essential + phone.essential).has(property)
+            and other.stated.get(property) != phone.stated[property] {
+          lines.push(
+            "warning: {phone.id} can't be replaced by {other.id}, "
+              + "which doesn't match {property.name}"
+          )
+        }
+      }
+    }
+  }
+
   lines
 }
 
