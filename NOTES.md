@@ -1,10 +1,7 @@
 # Notes
 
 ## Open questions
-- Should `replace_with` be able to override an essential property? Its ticket says that the listed
-  phones come first "whatever `prefer` says", and doesn't mention `essential`. SPEC.md and rule 4 say
-  that a substitute always matches, so a listed phone that doesn't is passed over. No warning says so,
-  since the ticket asks for one only when the lab lacks the name. Do you want one?
+None.
 
 ## Rules that must always hold
 1. Every run that I want is in the new grids exactly once, on its own phone or its substitute and on

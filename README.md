@@ -35,7 +35,7 @@ A *run* is a device, a system, a language and an orientation. [The plan](example
   - A phone may have a `replace_with`, such as `["iPhone 13 mini", "iPhone 14"]`. Those phones of the
     lab rank first as its substitutes, in that order and in every matrix, whatever `prefer` says. They
     still have to match the essential properties. One that doesn't, or that the lab lacks, is passed
-    over. A listed phone's own list doesn't count.
+    over, with a warning. A listed phone's own list doesn't count.
 - `rules`, which are optional.
   - `essential` lists the properties that a substitute has to match. A phone may list more in an
     `essential` of its own.
@@ -78,9 +78,11 @@ lacks, in case it's misspelled:
 
     warning: the lab has no iPhone 14 to replace iPhone 12
 
-Then comes one for each phone of the plan and each preferred property that it doesn't state:
+Then come warnings for each phone of the plan and each preferred property that it doesn't state, and
+for each essential property that a listed phone of the lab differs in or doesn't state:
 
     warning: a doesn't state the preferred property screen
+    warning: a can't be replaced by c, which doesn't match os
 
 Warnings change neither the grids nor the exit code.
 

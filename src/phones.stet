@@ -50,7 +50,7 @@ pub fn Lab.systems(self) -> Set<Text> {
 }
 
 // A property that either phone doesn't state isn't known to match.
-fn agree_on(property: Text, phone: OldPhone, other: LabPhone) -> Bool {
+pub fn agree_on(property: Text, phone: OldPhone, other: LabPhone) -> Bool {
   phone.properties.get(property) is some(value) and other.properties.get(property) == value
 }
 

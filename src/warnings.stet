@@ -1,6 +1,6 @@
 // Points out where the lab's phones differ from what the plan says, so that a rule may not work.
 import printf
-import ./phones { Lab }
+import ./phones { Lab, agree_on }
 import ./plan { Plan }
 
 fn preferred(old_plan: Plan) -> Set<Text> {
@@ -177,6 +177,60 @@ fn skipped_preferences(old_plan: Plan) -> Set<(Text, Text)> {
   found
 }
 
+// A phone of the plan, a name in its list and a property.
+type Mismatch = (Text, Text, Text)
+
+spec fn is_mismatch(old_plan: Plan, lab: Lab, mismatch: Mismatch) -> Bool {
+  (name, replacement, property) = mismatch
+  old_plan.phones.get(name) is some(phone)
+    and phone.replace_with is some(listed)
+    and listed.has(replacement)
+    and lab.phones.get(replacement) is some(other)
+    and (old_plan.rules.essential.has(property) or phone.essential.has(property))
+    and (not other.properties.has(property)
+      or other.properties.get(property) != phone.properties.get(property))
+}
+
+// Each essential property that keeps a phone of the lab from replacing one that lists it.
+fn mismatches(old_plan: Plan, lab: Lab) -> Set<Mismatch> {
+  claim every each: Mismatch { result.has(each) == is_mismatch(old_plan, lab, each) }
+
+  var found = Set<Mismatch>()
+  for name, phone in old_plan.phones {
+    invariant every each: Mismatch {
+      found.has(each) == (is_mismatch(old_plan, lab, each) and not _rest.has(each.0))
+    }
+
+    listed = phone.replace_with else continue
+    essential = old_plan.rules.essential_for(phone)
+    spec before_phone = found
+    for replacement in listed {
+      invariant every each: Mismatch {
+        found.has(each)
+          == (before_phone.has(each)
+            or (is_mismatch(old_plan, lab, each) and each.0 == name and not _rest.has(each.1)))
+      }
+
+      other = lab.phones.get(replacement) else continue
+      spec before = found
+      for property in essential {
+        invariant every each: Mismatch {
+          found.has(each)
+            == (before.has(each)
+              or (is_mismatch(old_plan, lab, each)
+                and each.0 == name
+                and each.1 == replacement
+                and not _rest.has(each.2)))
+        }
+
+        if not agree_on(property, phone, other) { found.add((name, replacement, property)) }
+      }
+    }
+  }
+
+  found
+}
+
 pub fn warnings(old_plan: Plan, lab: Lab) -> List<Text> {
   var lines = List<Text>()
   for property in unstated(old_plan, lab).keys().sorted() {
@@ -193,6 +247,10 @@ pub fn warnings(old_plan: Plan, lab: Lab) -> List<Text> {
 
   for (name, property) in skipped_preferences(old_plan).keys().sorted() {
     lines.push("warning: {name} doesn't state the preferred property {property}")
+  }
+
+  for (name, listed, property) in mismatches(old_plan, lab).keys().sorted() {
+    lines.push("warning: {name} can't be replaced by {listed}, which doesn't match {property}")
   }
 
   // Names come from the files, and mustn't add a line or steer the terminal.

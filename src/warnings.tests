@@ -91,6 +91,7 @@ test "listed names that the lab lacks come after the other warnings, by phone an
       "warning: the lab has no x to replace 9",
       "warning: 10 doesn't state the preferred property zoom",
       "warning: 9 doesn't state the preferred property zoom",
+      "warning: 10 can't be replaced by 9, which doesn't match os",
     ]
 }
 

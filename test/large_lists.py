@@ -76,4 +76,9 @@ assert [line for line in lines if line.startswith("warning")] == [
     for device in sorted(phones)
     for name in sorted(phones[device]["replace_with"])
     if name not in lab
+] + [
+    f"warning: {device} can't be replaced by {name}, which doesn't match kind"
+    for device in sorted(phones)
+    for name in sorted(phones[device]["replace_with"])
+    if name in lab and lab[name]["properties"] != phones[device]["properties"]
 ]
