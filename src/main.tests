@@ -513,6 +513,31 @@ test "a listed phone is warned of for each essential property that it doesn't ma
   })
 }
 
+test "a stand-in that the lab lacks is warned of last, even if no matrix needs it" with scenarios {
+  with_tool(() => {
+    done = run_with_lists(
+      [
+        `"a": {"properties": {"os": "ios", "screen": 4}}`,
+        `"e": {"properties": {"os": "android"}, "replace_with": ["a"]}`,
+      ],
+      `"devices": ["a"], "systems": ["13"], "languages": ["en"]`,
+      ["a / 14 15 / os=ios screen=4"],
+      more_rules: `
+        , "essential": ["os"], "systems": {"instead": {"9": ["11", "10"], "13": ["14.0", "15"]}}
+        `,
+    )
+
+    expect_plans(done, 0, ["a / 15 / en"], "a / 13 -> a / 15: 1 of 1 run\n")
+    expect done.stderr.lines().last_items(5) == [
+      "warning: e doesn't state the preferred property screen",
+      "warning: e can't be replaced by a, which doesn't match os",
+      "warning: system 13 can't be replaced by 14.0, which the lab lacks",
+      "warning: system 9 can't be replaced by 10, which the lab lacks",
+      "warning: system 9 can't be replaced by 11, which the lab lacks",
+    ]
+  })
+}
+
 test "a null list, or one that names its own phone, is refused" with scenarios {
   with_tool(() => {
     lab: [Str] = ["a / 14 / screen=6.1", "b / 14 / screen=6.1"]
