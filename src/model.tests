@@ -476,6 +476,17 @@ fn warning_lines(world: World) -> List<Text> {
     }
   }
 
+  systems = List.filled_by(system_names.size, at => at).sorted_by(at => system_names[at])
+  for system in systems {
+    listed = world.instead.get(system) else continue
+    for other in systems {
+      if listed.has(other) and not lab_has(world, other) {
+        change = "{system_names[system]} can't be replaced by {system_names[other]}"
+        lines.push("warning: system {change}, which the lab lacks")
+      }
+    }
+  }
+
   lines
 }
 
