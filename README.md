@@ -78,11 +78,13 @@ lacks, in case it's misspelled:
 
     warning: the lab has no iPhone 14 to replace iPhone 12
 
-Then come warnings for each phone of the plan and each preferred property that it doesn't state, and
-for each essential property that a listed phone of the lab differs in or doesn't state:
+Last come warnings for each phone of the plan and each preferred property that it doesn't state, for
+each essential property that a listed phone of the lab differs in or doesn't state, and for each name
+that `instead` lists and that no phone of the lab has as a system, compared exactly:
 
     warning: a doesn't state the preferred property screen
     warning: a can't be replaced by c, which doesn't match os
+    warning: system 13 can't be replaced by 14.0, which the lab lacks
 
 Warnings change neither the grids nor the exit code.
 
@@ -114,7 +116,7 @@ Warnings change neither the grids nor the exit code.
 - Which runs moved to each substitute or stand-in, and how many of them were merged.
 - Which runs were lost, and why.
 - Which values are no longer tested, and which added runs an exclusion removed.
-- Which properties, phones and missing replacements call for a warning.
+- Which properties, phones, listed replacements and listed stand-ins call for a warning.
 
 **Proved of the command:**
 - If a conversion exits with 0 or 1, every matrix was converted, and no write of the plans, the report

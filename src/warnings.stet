@@ -231,6 +231,46 @@ fn mismatches(old_plan: Plan, lab: Lab) -> Set<Mismatch> {
   found
 }
 
+spec fn is_missing_stand_in(old_plan: Plan, lab: Lab, system: Text, stand_in: Text) -> Bool {
+  old_plan.rules.systems.instead.get(system) is some(listed)
+    and listed.has(stand_in)
+    and every _, phone in lab.phones { not phone.systems.has(stand_in) }
+}
+
+// Each system in `instead`, with each name in its list that no phone of the lab has as a system.
+fn missing_stand_ins(old_plan: Plan, lab: Lab) -> Set<(Text, Text)> {
+  claim every pair: (Text, Text) {
+    result.has(pair) == is_missing_stand_in(old_plan, lab, pair.0, pair.1)
+  }
+
+  // A large lab has many systems to collect.
+  if old_plan.rules.systems.instead.is_empty() { return Set() }
+
+  offered = lab.systems()
+  var found = Set<(Text, Text)>()
+  for system, listed in old_plan.rules.systems.instead {
+    invariant every pair: (Text, Text) {
+      found.has(pair)
+        == (is_missing_stand_in(old_plan, lab, pair.0, pair.1) and not _rest.has(pair.0))
+    }
+
+    spec before = found
+    for stand_in in listed {
+      invariant every pair: (Text, Text) {
+        found.has(pair)
+          == (before.has(pair)
+            or (pair.0 == system
+              and is_missing_stand_in(old_plan, lab, system, pair.1)
+              and not _rest.has(pair.1)))
+      }
+
+      if not offered.has(stand_in) { found.add((system, stand_in)) }
+    }
+  }
+
+  found
+}
+
 pub fn warnings(old_plan: Plan, lab: Lab) -> List<Text> {
   var lines = List<Text>()
   for property in unstated(old_plan, lab).keys().sorted() {
@@ -251,6 +291,10 @@ pub fn warnings(old_plan: Plan, lab: Lab) -> List<Text> {
 
   for (name, listed, property) in mismatches(old_plan, lab).keys().sorted() {
     lines.push("warning: {name} can't be replaced by {listed}, which doesn't match {property}")
+  }
+
+  for (system, missing) in missing_stand_ins(old_plan, lab).keys().sorted() {
+    lines.push("warning: system {system} can't be replaced by {missing}, which the lab lacks")
   }
 
   // Names come from the files, and mustn't add a line or steer the terminal.
