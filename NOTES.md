@@ -15,7 +15,9 @@ None.
 6. A run that the lab offers on its own phone stays there, whatever `replace_with` says. Otherwise,
    of the qualifying phones that can take it, I get the first that I listed, or else the one that my
    rules rank first.
-7. My input files are never overwritten, and a refused plan writes nothing.
+7. My input files are never overwritten, and a refused plan writes nothing. That doesn't cover the
+   shell's pipes and redirections, as in `regrid plan.json lab.json >> plan.json`, or an `--out` that
+   names the file that an input was piped from.
 8. If writing the plans or the report fails, the exit code isn't 0 or 1.
 9. A null never stands for "any". It's refused wherever it is.
 10. Written grids that stay complete and apart never come back as more grids. Those are a matrix's

@@ -149,6 +149,9 @@ also depend on the order of the additions.
 Time grows with runs times exclusions: 200,000 runs with 200 exclusions took under 1 s, and a million
 with 1,000 took 8 s and 350 MB. A run goes through the exclusions again for each substitute that it
 tries, so 200,000 runs took 12 s when 200 exclusions ruled out all 200 lab phones for half of them.
+Stand-ins multiply the time that exclusions take, since a run goes through them again for each stand-in
+on each phone. With 20 versions on every phone, 20,000 such runs took 13 s with `same_major`, and under
+1 s without it.
 A matrix with additions takes up to about twice as long, since its runs are merged both ways.
 A run that changes system has tried every phone that qualifies first, so a million runs that all
 changed took 4 s and 520 MB with 200 lab phones, and a million that mostly changed took 9 s with 500.

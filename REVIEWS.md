@@ -1,4 +1,5 @@
 # Reviews
+The owner has since settled questions 1 to 9. README.md and NOTES.md say what holds today.
 
 ## 2027-01-07, at b2caab3
 **No bug found.**
