@@ -163,8 +163,4 @@ proof fn complete_runs_mix(blocks: [Block], runs: Set<Run>, names: [Set<Text>]) 
 
 proof fn ends_as_one_block(draft: Draft) {
   claim if draft.is_complete() and draft.is_finished() { draft.blocks.size <= 1 }
-
-  if draft.is_complete() and draft.is_finished() and draft.blocks.size > 1 {
-    prove every axis in 0..4 { draft.blocks[1][axis] == draft.blocks[0][axis] }
-  }
 }

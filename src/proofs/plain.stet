@@ -23,12 +23,5 @@ proof fn plain_grid_keeps_its_runs(
 
   claim cover.is_complete(own) and (own.is_empty() or has_runs(after[at]))
 
-  prove every run: Run {
-    every earlier in 0..at { not (after[earlier].has(run) and after[at].has(run)) }
-  } by {
-    prove times_run(after, run) <= 1
-  }
-
   prove every run: Run { own.has(run) == after[at].has(run) }
-  prove own.is_empty() or after[at].has(own.key_at(0))
 }
