@@ -50,48 +50,6 @@ pub fn Grid.size(self) -> Int {
   @devices.size * @systems.size * @languages.size * @orientations.size
 }
 
-// It stops at the first match, and doesn't store the runs.
-pub fn Grid.first_run_where(self, is_match: fn(Run) -> Bool) -> Run? {
-  claim if result is some(found) { @has(found) and is_match(found) }
-  claim if result is none {
-    every run: Run { not (@has(run) and is_match(run)) }
-  }
-
-  for device in @devices {
-    invariant every run: Run {
-      if @has(run) and is_match(run) { _rest.has(run.device) }
-    }
-
-    for system in @systems {
-      invariant every run: Run {
-        if @has(run) and is_match(run) and run.device == device { _rest.has(run.system) }
-      }
-
-      for language in @languages {
-        invariant every run: Run {
-          if @has(run) and is_match(run) and run.device == device and run.system == system {
-            _rest.has(run.language)
-          }
-        }
-
-        for orientation in @orientations {
-          invariant every each: Text {
-            if @orientations.has(each)
-                and is_match(Run { device, system, language, orientation: each }) {
-              _rest.has(each)
-            }
-          }
-
-          run = Run { device, system, language, orientation }
-          if is_match(run) { return run }
-        }
-      }
-    }
-  }
-
-  none
-}
-
 pub fn Grid.runs(self) -> Set<Run> {
   claim every run: Run { result.has(run) == @has(run) }
 
