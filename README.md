@@ -128,7 +128,8 @@ The proofs rely on Stet's libraries, for instance to tell whether two names are 
 
 **Only tested,** though the rules above depend on some of these:
 - Reading the JSON, with its refusals and the axes that an addition leaves out.
-- Which names are versions, and that their numbers compare as numbers do.
+- Which names are versions, which of those are the same version, and that their numbers compare as
+  numbers do.
 - That the JSON that's written holds just the grids that were found.
 - That every finding and warning gets its line in the report, with the right words and in the right
   order, and that making those lines never stops with an internal error.
@@ -150,8 +151,8 @@ Time grows with runs times exclusions: 200,000 runs with 200 exclusions took und
 with 1,000 took 8 s and 350 MB. A run goes through the exclusions again for each substitute that it
 tries, so 200,000 runs took 12 s when 200 exclusions ruled out all 200 lab phones for half of them.
 Stand-ins multiply the time that exclusions take, since a run goes through them again for each stand-in
-on each phone. With 20 versions on every phone, 20,000 such runs took 13 s with `same_major`, and under
-1 s without it.
+on each phone. When 200 lab phones with 20 versions each were all excluded for half of 20,000 runs, that
+took 13 s with `same_major`, and under 1 s without it.
 A matrix with additions takes up to about twice as long, since its runs are merged both ways.
 A run that changes system has tried every phone that qualifies first, so a million runs that all
 changed took 4 s and 520 MB with 200 lab phones, and a million that mostly changed took 9 s with 500.
