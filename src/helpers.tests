@@ -1,8 +1,8 @@
-// Short ways to write runs, grids and patterns in tests. Values are separated by spaces, and axes
-// by slashes, as in "a b / 14 / en de / portrait".
+// Short ways to write runs, grids, matrices and phones in tests. Values are separated by spaces,
+// and axes by slashes, as in "a b / 14 / en de / portrait".
 import ./grid { Grid, Run }
-import ./matrix { Pattern }
-import ./phones { Lab, LabPhone, Number, Properties, Value }
+import ./matrix { Matrix, Pattern }
+import ./phones { Lab, LabPhone, Number, OldPhone, Properties, Value }
 
 pub fn names(text: Str) -> Set<Text> { Set.of(text.words().map(word => "{word}")) }
 
@@ -17,7 +17,7 @@ pub fn grid_of(text: Str) -> Grid {
   Grid { devices, systems, languages, orientations }
 }
 
-pub fn unless_empty(values: Set<Text>) -> Set<Text>? {
+fn unless_empty(values: Set<Text>) -> Set<Text>? {
   if values.is_empty() { none } else { values }
 }
 
@@ -29,6 +29,22 @@ pub fn pattern_of(text: Str) -> Pattern {
     systems: unless_empty(listed.systems),
     languages: unless_empty(listed.languages),
     orientations: unless_empty(listed.orientations),
+  }
+}
+
+pub fn matrix_of(
+  base: Str,
+  additions: [Str] = [],
+  exclusions: [Str] = [],
+  exact: Str = "",
+  name: Str = "m",
+) -> Matrix {
+  Matrix {
+    name,
+    base: grid_of(base),
+    additions: additions.map(text => grid_of(text)),
+    exclusions: exclusions.map(text => pattern_of(text)),
+    exact_systems: names(exact),
   }
 }
 
@@ -47,6 +63,24 @@ pub fn properties_of(text: Str) -> Properties {
   }
 
   properties
+}
+
+pub fn old_phone_of(properties: Str, essential: Str = "", replace_with: Str = "") -> OldPhone {
+  OldPhone {
+    properties: properties_of(properties),
+    essential: names(essential),
+    replace_with: unless_empty(names(replace_with)),
+  }
+}
+
+// Each phone is a name, its properties, its own essential ones and its `replace_with`, as in
+// "a / nfc=true / nfc / x y". Parts at the end may be left out.
+pub fn old_phones_of(listed: [Str]) -> Map<Text, OldPhone> {
+  Map.of(listed, text => {
+    var parts = text.split('/').map(part => "{part.trim()}")
+    parts.grow_to(4, "")
+    (parts[0], old_phone_of(parts[1], parts[2], parts[3]))
+  })
 }
 
 // Each phone is a name, its systems and its properties, as in "x / 13 14 / maker=acme".

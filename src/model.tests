@@ -2,7 +2,6 @@
 // on small numbers, and shares no code with the program.
 import json { Json }
 import server/scenarios { CommandResult }
-import ./input
 import ./output
 import ./report
 import ./warnings
@@ -513,8 +512,7 @@ pub fn expect_model_result(world: World, done: CommandResult) {
 }
 
 fn expect_model_conversion(world: World) {
-  plan = input.read_plan(world.plan_json())
-  lab = input.read_lab(world.lab_json(), plan.rules)
+  (plan, lab) = world.plan_and_lab()
   conversions = plan.matrices.map(matrix => plan.convert(matrix, lab))
   reports = conversions.map(conversion => report.report(conversion, plan, lab))
   expect_model_output(

@@ -1,18 +1,12 @@
 import json { Json }
-import ./helpers
-import ./matrix { Matrix }
+import ./helpers { matrix_of }
 
 data WrittenPlan { name: Text, grids: List<Grid> }
 data Written is Json { plans: List<WrittenPlan> }
 
 test "any names and values read back from the JSON as they were" (plans: List<WrittenPlan>) {
   conversions = plans.map(written => Conversion {
-    matrix: Matrix {
-      name: written.name,
-      base: helpers.grid_of("///"),
-      additions: [],
-      exclusions: [],
-    },
+    matrix: matrix_of("///", name: written.name),
     outcomes: Map(),
     grids: written.grids,
   })

@@ -1,4 +1,4 @@
-import ./helpers { lab_of, names, properties_of, unless_empty }
+import ./helpers { lab_of, names, old_phone_of }
 
 fn ranking(
   rules: Rules,
@@ -7,12 +7,7 @@ fn ranking(
   own_essential: Str = "",
   listed: Str = "",
 ) -> Text {
-  phone = OldPhone {
-    properties: properties_of(properties),
-    essential: names(own_essential),
-    replace_with: unless_empty(names(listed)),
-  }
-
+  phone = old_phone_of(properties, own_essential, listed)
   rules.ranked_substitutes(phone, lab_of(lab)).join(" ")
 }
 

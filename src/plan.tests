@@ -1,25 +1,14 @@
 import ./grid { Axis }
-import ./helpers { grid_of, lab_of, names, pattern_of, properties_of, run_of }
-import ./input
+import ./helpers { grid_of, lab_of, matrix_of, names, old_phone_of, old_phones_of, run_of }
 import ./systems { SystemRules }
 import ./worlds
 
 // The old phones are a, with a screen of 5, and b, with a screen of 6. Both run Android. Any
 // version may stand in for another with the same first number.
 fn converted(base: Str, lab: [Str], exclusions: [Str] = [], exact: Str = "") -> Conversion {
-  matrix = Matrix {
-    name: "smoke",
-    base: grid_of(base),
-    additions: [],
-    exclusions: exclusions.map(text => pattern_of(text)),
-    exact_systems: names(exact),
-  }
-
+  matrix = matrix_of(base, exclusions: exclusions, exact: exact)
   plan = Plan {
-    phones: Map.of_pairs([
-      ("a", OldPhone { properties: properties_of("os=android screen=5") }),
-      ("b", OldPhone { properties: properties_of("os=android screen=6") }),
-    ]),
+    phones: old_phones_of(["a / os=android screen=5", "b / os=android screen=6"]),
     rules: Rules {
       essential: names("os"),
       prefer: [:nearest("screen")],
@@ -148,18 +137,9 @@ test "runs that become the same by changing system are performed once" {
 // The grids for a matrix that's written as these, of which the first is its own. Each old phone is
 // of a kind of its own, and the kind is essential.
 fn regridded(written: [Str], lab: [Str], exclusions: [Str] = []) -> List<Grid> {
-  matrix = Matrix {
-    name: "smoke",
-    base: grid_of(written[0]),
-    additions: written[1..].map(text => grid_of(text)),
-    exclusions: exclusions.map(text => pattern_of(text)),
-  }
-
+  matrix = matrix_of(written[0], written[1..], exclusions)
   plan = Plan {
-    phones: Map.of(
-      names("a b c d e f z").keys(),
-      name => (name, OldPhone { properties: properties_of("kind={name}") }),
-    ),
+    phones: Map.of(names("a b c d e f z").keys(), name => (name, old_phone_of("kind={name}"))),
     rules: Rules { essential: names("kind"), systems: SystemRules { same_major: true } },
     matrices: [matrix],
   }
@@ -263,8 +243,7 @@ fn first_run(grid: Grid) -> List<Text> { Axis.all.map(axis => grid.values(axis).
 test "the grids are the greedy ones or fewer, and are in the same order either way" (seed: u64) {
   var world = worlds.some_plain_world(seed)
   if each(false, true) { world = worlds.with_stand_ins(world, seed) }
-  plan = input.read_plan(world.plan_json())
-  lab = input.read_lab(world.lab_json(), plan.rules)
+  (plan, lab) = world.plan_and_lab()
   for matrix in plan.matrices {
     conversion = plan.convert(matrix, lab)
     grids = conversion.grids
@@ -278,8 +257,7 @@ test "the grids are the greedy ones or fewer, and are in the same order either w
 test "each run is merged with its first written grid, if that gives fewer grids" (seed: u64) {
   var world = worlds.some_ragged_world(seed)
   if each(false, true) { world = worlds.with_stand_ins(world, seed) }
-  plan = input.read_plan(world.plan_json())
-  lab = input.read_lab(world.lab_json(), plan.rules)
+  (plan, lab) = world.plan_and_lab()
   for matrix in plan.matrices {
     conversion = plan.convert(matrix, lab)
     var owners = Map<Run, Int>()
@@ -302,9 +280,8 @@ test "each run is merged with its first written grid, if that gives fewer grids"
 
 test "allowing stand-ins changes only runs that would have been lost" (seed: u64) {
   world = worlds.with_stand_ins(worlds.some_world(seed), seed)
-  plan = input.read_plan(world.plan_json())
+  (plan, lab) = world.plan_and_lab()
   strict = Plan { ..plan, rules: Rules { ..plan.rules, systems: SystemRules {} } }
-  lab = input.read_lab(world.lab_json(), plan.rules)
   for matrix in plan.matrices {
     outcomes = plan.convert(matrix, lab).outcomes
     for run, before in strict.convert(matrix, lab).outcomes {
@@ -318,9 +295,8 @@ test "allowing stand-ins changes only runs that would have been lost" (seed: u64
 test "a list changes nothing but where a run goes that has to leave its phone" (seed: u64) {
   var world = worlds.some_world(seed)
   if each(false, true) { world = worlds.with_stand_ins(world, seed) }
-  unlisted = input.read_plan(world.plan_json())
-  plan = input.read_plan(worlds.with_lists(world, seed).plan_json())
-  lab = input.read_lab(world.lab_json(), plan.rules)
+  (unlisted, lab) = world.plan_and_lab()
+  (plan, _) = worlds.with_lists(world, seed).plan_and_lab()
   for matrix in plan.matrices {
     outcomes = plan.convert(matrix, lab).outcomes
     for run, before in unlisted.convert(matrix, lab).outcomes {

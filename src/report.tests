@@ -1,7 +1,5 @@
-import ./helpers { grid_of, lab_of, names, pattern_of, run_of }
-import ./input
-import ./matrix { Matrix }
-import ./phones { OldPhone, Rules }
+import ./helpers { lab_of, matrix_of, names, old_phones_of, run_of }
+import ./phones { Rules }
 import ./systems { SystemRules }
 import ./worlds
 
@@ -13,15 +11,9 @@ fn report_lines(
   additions: [Str] = [],
   name: Str = "m",
 ) -> List<Text> {
-  matrix = Matrix {
-    name,
-    base: grid_of("a / 13 14 / de en / p"),
-    additions: additions.map(text => grid_of(text)),
-    exclusions: exclusions.map(text => pattern_of(text)),
-  }
-
+  matrix = matrix_of("a / 13 14 / de en / p", additions, exclusions, name: name)
   old_plan = Plan {
-    phones: Map.of_pairs([("a", OldPhone { properties: Map() })]),
+    phones: old_phones_of(["a"]),
     rules: Rules { systems: SystemRules { same_major: true } },
     matrices: [matrix],
   }
@@ -97,7 +89,7 @@ test "of two changed runs that become the same, the one that the matrix lists la
 // How many runs are merged if a's run moves to x, and the same run on x has this outcome.
 fn merged_count(outcome_on_x: Outcome) -> Int {
   conversion = Conversion {
-    matrix: Matrix { name: "m", base: grid_of("a x / 14 / en / p"), additions: [], exclusions: [] },
+    matrix: matrix_of("a x / 14 / en / p"),
     outcomes: Map.of_pairs([
       (run_of("a 14 en p"), Outcome.moved("x")),
       (run_of("x 14 en p"), outcome_on_x),
@@ -157,8 +149,7 @@ test "counts have commas between thousands" {
 test "no count in any report lacks its commas" (seed: u64) {
   var world = worlds.some_world(seed)
   if each(false, true) { world = worlds.with_stand_ins(world, seed) }
-  old_plan = input.read_plan(world.plan_json())
-  lab = input.read_lab(world.lab_json(), old_plan.rules)
+  (old_plan, lab) = world.plan_and_lab()
   var matrix = copy old_plan.matrices[0]
   matrix.base.orientations = names(many_names(1000))
   for edit addition in matrix.additions { addition.orientations = matrix.base.orientations }

@@ -1,17 +1,8 @@
-import ./helpers { lab_of, names, properties_of }
-import ./phones { OldPhone, Rules }
+import ./helpers { lab_of, names, old_phones_of }
+import ./phones { Rules }
 
-// Each old phone is a name, its properties and its own essential ones, as in "a / nfc=true / nfc".
 fn warned(rules: Rules, old_phones: [Str], lab: [Str]) -> List<Text> {
-  described = Map.of(old_phones, text => {
-    [name, properties, essential] = text.split('/').list() else panic("a phone has three parts")
-    (
-      "{name.trim()}",
-      OldPhone { properties: properties_of(properties), essential: names(essential) },
-    )
-  })
-
-  warnings(Plan { phones: described, rules, matrices: [] }, lab_of(lab))
+  warnings(Plan { phones: old_phones_of(old_phones), rules, matrices: [] }, lab_of(lab))
 }
 
 test "a property that matters and that no lab phone states is warned of once, in order" {
@@ -66,19 +57,10 @@ test "a name can't add a line to the warnings" {
     ]
 }
 
-// Each old phone runs iOS, and is given by its name and the names in its list.
-fn warned_of_lists(rules: Rules, old_phones: [(Str, Str)], lab: [Str]) -> List<Text> {
-  described = Map.of(old_phones, ((name, listed)) => {
-    ("{name}", OldPhone { properties: properties_of("os=ios"), replace_with: names(listed) })
-  })
-
-  warnings(Plan { phones: described, rules, matrices: [] }, lab_of(lab))
-}
-
 test "listed names that the lab lacks come after the other warnings, by phone and then by name" {
-  expect warned_of_lists(
+  expect warned(
     Rules { essential: names("os"), prefer: [:same("zoom")] },
-    [("9", "x 8 10"), ("10", "x Z 9")],
+    ["9 / os=ios / / x 8 10", "10 / os=ios / / x Z 9"],
     ["9 / / os=android", "z / /"],
   )
     == [
@@ -96,7 +78,7 @@ test "listed names that the lab lacks come after the other warnings, by phone an
 }
 
 test "a listed name can't add a line to the warnings, or steer the terminal" {
-  expect warned_of_lists(Rules {}, [("a\nb", "x\u{1b}y")], [])
+  expect warned(Rules {}, ["a\nb / os=ios / / x\u{1b}y"], [])
     == ["warning: the lab has no x\u{fffd}y to replace a\u{fffd}b"]
 }
 

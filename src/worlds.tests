@@ -1,6 +1,9 @@
 // Small random plans and labs, in numbers for the model and in JSON for the program.
 import json
 import random
+import ./input
+import ./phones { Lab }
+import ./plan { Plan }
 
 // A device, a system, a language and an orientation.
 pub type Point = [Int; 4]
@@ -306,4 +309,11 @@ pub fn World.plan_json(self) -> Text {
 pub fn World.lab_json(self) -> Text {
   phones = @lab.map(phone => phone.entry("\"systems\": {quoted(1, phone.systems)}"))
   "\{\"phones\": \{{phones.join(", ")}}}"
+}
+
+// The world as the program reads it.
+pub fn World.plan_and_lab(self) -> (Plan, Lab) {
+  old_plan = input.read_plan(@plan_json())
+  lab = input.read_lab(@lab_json(), old_plan.rules)
+  (old_plan, lab)
 }
