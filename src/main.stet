@@ -124,7 +124,7 @@ fn run(options: Options) -> Exit {
   if conversions.any(conversion => conversion.lost_count() > 0) { :lost_runs } else { :complete }
 }
 
-fn main() -> u8 {
+pub fn main() -> u8 {
   // Once the arguments are accepted, 0 and 1 come only from a run that finished with that code.
   claim if result <= 1 {
     cli.read<Options> failed _ or any run(_) returned exit { exit.code == result }

@@ -1,28 +1,18 @@
 // These tests run the real main on a simulated machine.
-import json
 import server/scenarios { CommandResult, check_all_or_nothing, read_file, run_command, write_file }
-import ./grid { Grid }
-import ./helpers { grid_of, lab_of }
+import ./commands {
+  example_lab, example_plan, expect_plans, matrix_json, nearest_screen, plan_json, replaced_with,
+  run_plan, with_tool,
+}
 import ./model
 import ./worlds
 
-const example_plan: Str = embed "../examples/plan.json"
-const example_lab: Str = embed "../examples/lab.json"
 const example_grids: Str = embed "../examples/grids.json"
 const example_report: Str = embed "../examples/report.txt"
 
 // With this lab, the example loses nothing.
 fn folding_lab() -> Text {
   example_lab.replace(`"screen": 6.2`, `"screen": 6.2, "folds": true`)
-}
-
-fn with_tool(scene: fn()) {
-  scenarios.run(
-    main,
-    autostart: false,
-    files: [("plan", example_plan), ("lab", example_lab)],
-    scene,
-  )
 }
 
 test "the example's grids are printed, and its lost runs make the exit code 1" with scenarios {
@@ -60,14 +50,11 @@ const picky_lab = `{"phones": {"a": {"systems": ["14"]}}}`
 // A plan with a matrix of one run for each of these phones. The matrices are named m0, m1 and so
 // on.
 fn plan_using(devices: [Str]) -> Text {
-  axes = `"systems": ["14"], "languages": ["en"], "orientations": ["p"]`
-  matrices = List.filled_by(
-    devices.size,
-    at => "\{\"name\": \"m{at}\", \"devices\": [\"{devices[at]}\"], {axes}}",
+  plan_json(
+    [`"a": {"properties": {}}`, `"b": {"properties": {"folds": true}, "essential": ["folds"]}`],
+    [],
+    List.filled_by(devices.size, at => matrix_json("{devices[at]} / 14 / en", name: "m{at}")),
   )
-
-  phones = `"a": {"properties": {}}, "b": {"properties": {"folds": true}, "essential": ["folds"]}`
-  "\{\"phones\": \{{phones}}, \"matrices\": [{matrices.join(", ")}]}"
 }
 
 const folds_warning = "warning: no phone in the lab states folds\n"
@@ -80,12 +67,12 @@ const lost_report = """
   1 run wanted (0 kept, 0 moved, 1 lost), now 0 runs in 0 grids
     Lost runs:
       b: 1 run, no phone in the lab qualifies (essential: folds)
-        b / 14 / en / p
+        b / 14 / en / portrait
     No longer tested at all:
       devices: b
       systems: 14
       languages: en
-      orientations: p
+      orientations: portrait
   """
 
 test "every matrix is reported, and a lost run in any of them makes the exit code 1"
@@ -191,35 +178,16 @@ test "a phone that the lab disagrees about keeps its runs" with scenarios {
   })
 }
 
-// Converts matrices of phone a, in portrait, with these rules for systems. Each matrix is given by
-// its other fields, and each phone of the lab as in `helpers.lab_of`.
-fn run_with_stand_ins(systems: Str, matrices: [Str], lab: [Str]) -> CommandResult {
-  phones = `"phones": {"a": {"properties": {"form": "phone", "maker": "x"}}}`
-  rules = `"essential": ["form"], "prefer": [{"same": "maker"}], "systems": ` + systems
-  listed =
-    matrices.map(fields => `{"devices": ["a"], "orientations": ["portrait"], ` + fields + "}")
-  write_file("plan", "\{{phones}, \"rules\": \{{rules}}, \"matrices\": [{listed.join(", ")}]}")
-  write_file("lab", json.encode(lab_of(lab)))
-  run_command("plan lab")
-}
-
-data NewPlan { grids: List<Grid> }
-data NewPlans is json.Json { plans: List<NewPlan> }
-
-// Each of `plans` is a plan's grids, with commas between them, and without their orientation.
-fn expect_plans(done: CommandResult, exit_code: Int, plans: [Str], reported: Str) {
-  expect done.exit_code == exit_code and done.stderr.contains(reported)
-  expect json.decode<NewPlans>(done.stdout).plans.map(written => written.grids)
-    == plans.map(grids => grids.split(',').map(text => grid_of("{text} / portrait")))
-}
-
-const same_major = `{"same_major": true}`
+const phone_a = `"a": {"properties": {"form": "phone", "maker": "x"}}`
+const form_then_maker = `"essential": ["form"], "prefer": [{"same": "maker"}]`
+const same_major = `"systems": {"same_major": true}`
 
 test "each system gives way to its nearest version, and the exit code is 0" with scenarios {
   with_tool(() => {
-    done = run_with_stand_ins(
-      same_major,
-      [`"name": "m", "systems": ["14", "15.7", "16.9"], "languages": ["en"]`],
+    done = run_plan(
+      [phone_a],
+      [form_then_maker, same_major],
+      [matrix_json("a / 14 15.7 16.9 / en")],
       ["a / 14.1 14.0 15.2 15.5 16.8 16.11 16.10 17.0 / form=phone"],
     )
 
@@ -230,9 +198,10 @@ test "each system gives way to its nearest version, and the exit code is 0" with
 test "another phone comes before another system, and then the run's own phone does" with scenarios {
   with_tool(() => {
     addition = `"add": [{"systems": ["17.2"], "languages": ["de"]}]`
-    done = run_with_stand_ins(
-      same_major,
-      [`"name": "m", "systems": ["16.4", "17.2"], "languages": ["en"], ` + addition],
+    done = run_plan(
+      [phone_a],
+      [form_then_maker, same_major],
+      [matrix_json("a / 16.4 17.2 / en", [addition])],
       ["t / 16.4 17.2 / form=tablet", "c / 16.4 17.3 / form=phone", "a / 16.5 17.6 / form=phone"],
     )
 
@@ -247,9 +216,13 @@ test "another phone comes before another system, and then the run's own phone do
 
 test "the best phone gets the first that it has of the systems in `instead`" with scenarios {
   with_tool(() => {
-    done = run_with_stand_ins(
-      `{"instead": {"10": ["11"], "11": ["9", "13", "12"]}, "same_major": true}`,
-      [`"name": "m", "systems": ["10", "11", "17-beta"], "languages": ["en"]`],
+    done = run_plan(
+      [phone_a],
+      [
+        form_then_maker,
+        `"systems": {"instead": {"10": ["11"], "11": ["9", "13", "12"]}, "same_major": true}`,
+      ],
+      [matrix_json("a / 10 11 17-beta / en")],
       ["d / 9 13 / form=phone maker=y", "c / 11.1 12 13 17 / form=phone maker=x"],
     )
 
@@ -259,15 +232,15 @@ test "the best phone gets the first that it has of the systems in `instead`" wit
 
 test "a run that's excluded on every stand-in is lost, with that reason" with scenarios {
   with_tool(() => {
-    done = run_with_stand_ins(
-      same_major,
-      [
-        `
-          "name": "m", "systems": ["16.4"], "languages": ["ar", "de", "en", "ja"],
-          "exclude": [{"systems": ["16.6"], "languages": ["ar", "ja"]},
-                      {"devices": ["c"], "languages": ["ja"]}]
-          `,
-      ],
+    exclusions = `
+      "exclude": [{"systems": ["16.6"], "languages": ["ar", "ja"]},
+                  {"devices": ["c"], "languages": ["ja"]}]
+      `
+
+    done = run_plan(
+      [phone_a],
+      [form_then_maker, same_major],
+      [matrix_json("a / 16.4 / ar de en ja", [exclusions])],
       ["t / 16.5 / form=tablet", "c / 16.2 16.6 / form=phone"],
     )
 
@@ -276,13 +249,14 @@ test "a run that's excluded on every stand-in is lost, with that reason" with sc
   })
 }
 
-const no_arabic_on_14 = `"name": "m", "exclude": [{"systems": ["14"], "languages": ["ar"]}], `
+const no_arabic_on_14 = `"exclude": [{"systems": ["14"], "languages": ["ar"]}]`
 
 test "a run doesn't move to an excluded version that the lab writes differently" with scenarios {
   with_tool(() => {
-    done = run_with_stand_ins(
-      same_major,
-      [no_arabic_on_14 + `"systems": ["14", "14.1"], "languages": ["ar", "en"]`],
+    done = run_plan(
+      [phone_a],
+      [form_then_maker, same_major],
+      [matrix_json("a / 14 14.1 / ar en", [no_arabic_on_14])],
       ["a / 14.0 /"],
     )
 
@@ -293,9 +267,10 @@ test "a run doesn't move to an excluded version that the lab writes differently"
 
 test "it goes to the next stand-in, even without `same_major`" with scenarios {
   with_tool(() => {
-    done = run_with_stand_ins(
-      `{"instead": {"13": ["14.0", "15"]}}`,
-      [no_arabic_on_14 + `"systems": ["13"], "languages": ["ar", "de", "en"]`],
+    done = run_plan(
+      [phone_a],
+      [form_then_maker, `"systems": {"instead": {"13": ["14.0", "15"]}}`],
+      [matrix_json("a / 13 / ar de en", [no_arabic_on_14])],
       ["a / 14.0 15 /"],
     )
 
@@ -305,9 +280,10 @@ test "it goes to the next stand-in, even without `same_major`" with scenarios {
 
 test "a run that keeps its system is excluded only by that very name" with scenarios {
   with_tool(() => {
-    done = run_with_stand_ins(
-      same_major,
-      [no_arabic_on_14 + `"systems": ["14.0", "14.1"], "languages": ["ar", "en"]`],
+    done = run_plan(
+      [phone_a],
+      [form_then_maker, same_major],
+      [matrix_json("a / 14.0 14.1 / ar en", [no_arabic_on_14])],
       ["a / 14.0 /"],
     )
 
@@ -318,26 +294,25 @@ test "a run that keeps its system is excluded only by that very name" with scena
 
 test "a system is exact only in the matrix that says so, which has to list it" with scenarios {
   with_tool(() => {
-    axes = `"systems": ["15.0", "16.4"], "languages": ["en"], `
+    axes = "a / 15.0 16.4 / en"
+    rules: [Text] = [form_then_maker, same_major]
     lab: [Str] = ["a / 15.8 16.6 / form=phone"]
-    done = run_with_stand_ins(
-      same_major,
-      [axes + `"name": "release", "exact_systems": ["15.0"]`, axes + `"name": "nightly"`],
-      lab,
-    )
+    release = matrix_json(axes, [`"exact_systems": ["15.0"]`], name: "release")
+    done = run_plan([phone_a], rules, [release, matrix_json(axes, name: "nightly")], lab)
 
     reason = "a: 1 run, no phone that qualifies has the system"
     expect_plans(done, 1, ["a / 16.6 / en", "a / 15.8 16.6 / en"], reason)
-    expect run_with_stand_ins(same_major, [axes + `"name": "m", "exact_systems": ["15"]`], lab)
+    expect run_plan([phone_a], rules, [matrix_json(axes, [`"exact_systems": ["15"]`])], lab)
       == refused("plan: matrices[0].exact_systems[0]: neither the matrix nor its additions list 15")
   })
 }
 
 test "runs that change to a system that's wanted anyway are merged" with scenarios {
   with_tool(() => {
-    done = run_with_stand_ins(
-      same_major,
-      [`"name": "m", "systems": ["16.4", "16.6"], "languages": ["de", "en"]`],
+    done = run_plan(
+      [phone_a],
+      [form_then_maker, same_major],
+      [matrix_json("a / 16.4 16.6 / de en")],
       ["c / 16.6 / form=phone"],
     )
 
@@ -346,31 +321,12 @@ test "runs that change to a system that's wanted anyway are merged" with scenari
   })
 }
 
-// Converts one matrix in portrait, which is given by its other fields, preferring the nearest
-// screen. `phones` are the plan's, and each phone of the lab is as in `helpers.lab_of`.
-fn run_with_lists(phones: [Text], fields: Str, lab: [Str], more_rules: Str = "") -> CommandResult {
-  rules = `"prefer": [{"nearest": "screen"}]` + more_rules
-  matrix = `{"name": "m", "orientations": ["portrait"], ` + fields + "}"
-  write_file(
-    "plan",
-    "\{\"phones\": \{{phones.join(", ")}}, \"rules\": \{{rules}}, \"matrices\": [{matrix}]}",
-  )
-  write_file("lab", json.encode(lab_of(lab)))
-  run_command("plan lab")
-}
-
-// A phone of the plan, with a screen of 6.1 and this `replace_with`.
-fn listing(name: Str, listed: Str) -> Text {
-  "\"{name}\": \{\"properties\": \{\"screen\": 6.1}, \"replace_with\": {listed}}"
-}
-
-const one_run = `"devices": ["a"], "systems": ["14"], "languages": ["en"]`
-
 test "a phone's list beats the preferences, for that phone alone" with scenarios {
   with_tool(() => {
-    done = run_with_lists(
-      [listing("a", `["c"]`), `"e": {"properties": {"screen": 6.1}}`],
-      `"devices": ["a", "e"], "systems": ["14"], "languages": ["de", "en"]`,
+    done = run_plan(
+      [replaced_with("a", `["c"]`), `"e": {"properties": {"screen": 6.1}}`],
+      [nearest_screen],
+      [matrix_json("a e / 14 / de en")],
       ["b / 14 / screen=6.1", "c / 14 / screen=5.4"],
     )
 
@@ -381,9 +337,10 @@ test "a phone's list beats the preferences, for that phone alone" with scenarios
 test "a listed phone that lacks the system gives way to the next, and then to the others"
     with scenarios {
   with_tool(() => {
-    done = run_with_lists(
-      [listing("a", `["d", "c"]`)],
-      `"devices": ["a"], "systems": ["11", "12", "13", "14", "15", "16"], "languages": ["en"]`,
+    done = run_plan(
+      [replaced_with("a", `["d", "c"]`)],
+      [nearest_screen],
+      [matrix_json("a / 11 12 13 14 15 16 / en")],
       ["b / 11 12 13 14 15 16 / screen=6.1", "c / 14 15 16 / screen=6.2", "d / 16 / screen=6.9"],
     )
 
@@ -393,12 +350,10 @@ test "a listed phone that lacks the system gives way to the next, and then to th
 
 test "a run that's excluded on a listed phone doesn't follow that phone's own list" with scenarios {
   with_tool(() => {
-    done = run_with_lists(
-      [listing("a", `["c"]`), `"c": {"properties": {"screen": 5.4}, "replace_with": ["d"]}`],
-      `
-        "devices": ["a"], "systems": ["14"], "languages": ["de", "en", "fr"],
-        "exclude": [{"devices": ["c"], "languages": ["de"]}]
-        `,
+    done = run_plan(
+      [replaced_with("a", `["c"]`), `"c": {"properties": {"screen": 5.4}, "replace_with": ["d"]}`],
+      [nearest_screen],
+      [matrix_json("a / 14 / de en fr", [`"exclude": [{"devices": ["c"], "languages": ["de"]}]`])],
       ["d / 14 / screen=5.5", "c / 14 / screen=5.4", "b / 14 / screen=6.1"],
     )
 
@@ -409,9 +364,10 @@ test "a run that's excluded on a listed phone doesn't follow that phone's own li
 test "a run that the lab offers on its own phone stays there, whatever the list says"
     with scenarios {
   with_tool(() => {
-    done = run_with_lists(
-      [listing("a", `["c"]`)],
-      `"devices": ["a"], "systems": ["12", "13", "14"], "languages": ["en"]`,
+    done = run_plan(
+      [replaced_with("a", `["c"]`)],
+      [nearest_screen],
+      [matrix_json("a / 12 13 14 / en")],
       ["a / 14 / screen=6.1", "b / 12 13 14 / screen=6.1", "c / 12 13 14 / screen=5.4"],
     )
 
@@ -426,18 +382,15 @@ test "a run that the lab offers on its own phone stays there, whatever the list 
 
 test "stand-ins are tried last, on the run's own phone and then on the listed ones" with scenarios {
   with_tool(() => {
-    done = run_with_lists(
-      [listing("a", `["c"]`)],
-      `
-        "devices": ["a"], "systems": ["13.1", "14.1", "15.1", "16.4", "17.1", "18.1"],
-        "languages": ["en"]
-        `,
+    done = run_plan(
+      [replaced_with("a", `["c"]`)],
+      [nearest_screen, same_major],
+      [matrix_json("a / 13.1 14.1 15.1 16.4 17.1 18.1 / en")],
       [
         "a / 17.3 18.3 / screen=6.1",
         "b / 13.1 14.1 15.1 16.5 17.2 / screen=6.1",
         "c / 15.2 16.6 17.2 18.2 / screen=5.4",
       ],
-      more_rules: `, "systems": ` + same_major,
     )
 
     grids = "b / 13.1 14.1 15.1 / en, a / 17.3 18.3 / en, c / 16.6 / en"
@@ -448,11 +401,11 @@ test "stand-ins are tried last, on the run's own phone and then on the listed on
 test "a listed phone that differs in an essential property gets no run, even one that's then lost"
     with scenarios {
   with_tool(() => {
-    done = run_with_lists(
-      [listing("a", `["c"]`)],
-      `"devices": ["a"], "systems": ["13", "14", "15", "16"], "languages": ["en"]`,
+    done = run_plan(
+      [replaced_with("a", `["c"]`)],
+      [nearest_screen, `"essential": ["screen"]`, same_major],
+      [matrix_json("a / 13 14 15 16 / en")],
       ["b / 13 14.1 / screen=6.1", "c / 13 14.1 15 16.1 / screen=5.4"],
-      more_rules: `, "essential": ["screen"], "systems": ` + same_major,
     )
 
     expect_plans(done, 1, ["b / 13 14.1 / en"], "a: 2 runs, no phone that qualifies has the system")
@@ -461,10 +414,12 @@ test "a listed phone that differs in an essential property gets no run, even one
 
 test "a listed name that the lab lacks is passed over, with a warning" with scenarios {
   with_tool(() => {
-    done = run_with_lists([listing("e", `["x"]`), listing("a", `["z", "c", "y"]`)], one_run, [
-      "b / 14 / screen=6.1",
-      "c / 14 / screen=5.4",
-    ])
+    done = run_plan(
+      [replaced_with("e", `["x"]`), replaced_with("a", `["z", "c", "y"]`)],
+      [nearest_screen],
+      [matrix_json("a / 14 / en")],
+      ["b / 14 / screen=6.1", "c / 14 / screen=5.4"],
+    )
 
     expect_plans(done, 0, ["c / 14 / en"], "a -> c: 1 of 1 run\n")
     expect done.stderr.lines().last_items(3) == [
@@ -477,9 +432,10 @@ test "a listed name that the lab lacks is passed over, with a warning" with scen
 
 test "a warning explains why a phone with a misspelled screen went to a tablet" with scenarios {
   with_tool(() => {
-    done = run_with_lists(
+    done = run_plan(
       [`"e": {"properties": {"screen": 6.1}}`, `"a": {"properties": {"scren": 6.1}}`],
-      one_run,
+      [nearest_screen],
+      [matrix_json("a / 14 / en")],
       ["tablet / 14 / screen=12.9", "c / 14 / screen=6.1"],
     )
 
@@ -491,16 +447,16 @@ test "a warning explains why a phone with a misspelled screen went to a tablet" 
 test "a listed phone is warned of for each essential property that it doesn't match"
     with scenarios {
   with_tool(() => {
-    done = run_with_lists(
+    done = run_plan(
       [
         `
           "a": {"properties": {"os": "ios", "nfc": true, "screen": 6.1}, "essential": ["nfc", "os"],
                 "replace_with": ["d", "x", "c"]}
           `,
       ],
-      one_run,
+      [nearest_screen, `"essential": ["os"]`],
+      [matrix_json("a / 14 / en")],
       ["b / 14 / os=ios nfc=true screen=6.1", "c / 14 / os=iOS nfc=true", "d / 14 / nfc=false"],
-      more_rules: `, "essential": ["os"]`,
     )
 
     expect_plans(done, 0, ["b / 14 / en"], "a -> b: 1 of 1 run\n")
@@ -515,16 +471,18 @@ test "a listed phone is warned of for each essential property that it doesn't ma
 
 test "a stand-in that the lab lacks is warned of last, even if no matrix needs it" with scenarios {
   with_tool(() => {
-    done = run_with_lists(
+    done = run_plan(
       [
         `"a": {"properties": {"os": "ios", "screen": 4}}`,
         `"e": {"properties": {"os": "android"}, "replace_with": ["a"]}`,
       ],
-      `"devices": ["a"], "systems": ["13"], "languages": ["en"]`,
+      [
+        nearest_screen,
+        `"essential": ["os"]`,
+        `"systems": {"instead": {"9": ["11", "10"], "13": ["14.0", "15"]}}`,
+      ],
+      [matrix_json("a / 13 / en")],
       ["a / 14 15 / os=ios screen=4"],
-      more_rules: `
-        , "essential": ["os"], "systems": {"instead": {"9": ["11", "10"], "13": ["14.0", "15"]}}
-        `,
     )
 
     expect_plans(done, 0, ["a / 15 / en"], "a / 13 -> a / 15: 1 of 1 run\n")
@@ -540,10 +498,11 @@ test "a stand-in that the lab lacks is warned of last, even if no matrix needs i
 
 test "a null list, or one that names its own phone, is refused" with scenarios {
   with_tool(() => {
+    matrix = matrix_json("a / 14 / en")
     lab: [Str] = ["a / 14 / screen=6.1", "b / 14 / screen=6.1"]
-    expect run_with_lists([listing("a", `["b", "a"]`)], one_run, lab)
+    expect run_plan([replaced_with("a", `["b", "a"]`)], [nearest_screen], [matrix], lab)
       == refused("plan: phones.a.replace_with[1]: a phone can't replace itself")
-    expect run_with_lists([listing("a", "null")], one_run, lab)
+    expect run_plan([replaced_with("a", "null")], [nearest_screen], [matrix], lab)
       == refused("plan: phones.a.replace_with: is null")
   })
 }
