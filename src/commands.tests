@@ -9,6 +9,11 @@ import ./main
 pub const example_plan: Str = embed "../examples/plan.json"
 pub const example_lab: Str = embed "../examples/lab.json"
 
+// With this lab, the example loses nothing.
+pub fn folding_lab() -> Text {
+  example_lab.replace(`"screen": 6.2`, `"screen": 6.2, "folds": true`)
+}
+
 // The machine starts with the example, in files named plan and lab.
 pub fn with_tool(scene: fn()) {
   scenarios.run(

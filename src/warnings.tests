@@ -1,3 +1,7 @@
+import server/scenarios { run_command, write_file }
+import ./commands {
+  expect_plans, folding_lab, matrix_json, nearest_screen, replaced_with, run_plan, with_tool,
+}
 import ./helpers { lab_of, names, old_phones_of }
 import ./phones { Rules }
 
@@ -94,4 +98,161 @@ test "each phone that doesn't state a preferred property is warned of once, in o
       "warning: z doesn't state the preferred property ram",
       "warning: z doesn't state the preferred property screen",
     ]
+}
+
+test "a lab that describes phones differently is warned of, and nothing else changes"
+    with scenarios {
+  with_tool(() => {
+    write_file("lab", folding_lab().replace("maker", "brand"))
+    renamed = run_command("plan lab")
+    expect renamed.exit_code == 0
+    expect renamed.stderr.ends_with("\nwarning: no phone in the lab states maker\n")
+
+    write_file(
+      "lab",
+      folding_lab().replace(`"android", "maker": "google"`, `"ios", "maker": "google"`),
+    )
+    changed = run_command("plan lab")
+    expect changed.exit_code == 0 and changed.stdout.contains("pixel-7")
+    expect changed.stderr.ends_with(
+      "\nwarning: the plan and the lab disagree about platform on pixel-7\n"
+    )
+  })
+}
+
+const two_makers = `
+  {"phones": {"a": {"properties": {"os": "android", "maker": "x"}},
+              "b": {"properties": {"os": "android", "maker": "y"}}},
+   "rules": {"essential": ["os"], "prefer": [{"same": "maker"}]},
+   "matrices": [{"name": "m", "devices": ["a", "b"], "systems": ["12", "13"],
+                 "languages": ["en"], "orientations": ["portrait"]}]}
+  `
+
+test "a warning explains why two phones fell onto one substitute" with scenarios {
+  with_tool(() => {
+    write_file("plan", two_makers)
+    write_file(
+      "lab",
+      `
+        {"phones": {"c": {"systems": ["12", "13"], "properties": {"os": "android", "brand": "y"}},
+                    "d": {"systems": ["12", "13"], "properties": {"os": "android", "brand": "x"}}}}
+        `,
+    )
+
+    done = run_command("plan lab")
+    expect done.exit_code == 0 and done.stdout.contains(`"devices": ["c"],`)
+    expect done.stderr.lines() == [
+      "m: 4 runs wanted (0 kept, 4 moved, 0 lost), now 2 runs in 1 grid",
+      "  Substitutions:",
+      "    a -> c: 2 of 2 runs",
+      "    b -> c: 2 of 2 runs, 2 merged with what c already runs",
+      "  No longer tested at all:",
+      "    devices: a, b",
+      "warning: no phone in the lab states maker",
+    ]
+  })
+}
+
+test "a phone that the lab disagrees about keeps its runs" with scenarios {
+  with_tool(() => {
+    write_file("plan", two_makers)
+    write_file(
+      "lab",
+      `
+        {"phones": {"a": {"systems": ["12", "13"], "properties": {"os": "ios", "maker": "x"}},
+                    "b": {"systems": ["12", "13"], "properties": {"os": "android", "maker": "y"}}}}
+        `,
+    )
+
+    done = run_command("plan lab")
+    expect done.exit_code == 0 and done.stdout.contains(`"devices": ["a", "b"],`)
+    expect done.stderr.lines() == [
+      "m: 4 runs wanted (4 kept, 0 moved, 0 lost), now 4 runs in 1 grid",
+      "warning: the plan and the lab disagree about os on a",
+    ]
+  })
+}
+
+test "a listed name that the lab lacks is passed over, with a warning" with scenarios {
+  with_tool(() => {
+    done = run_plan(
+      [replaced_with("e", `["x"]`), replaced_with("a", `["z", "c", "y"]`)],
+      [nearest_screen],
+      [matrix_json("a / 14 / en")],
+      ["b / 14 / screen=6.1", "c / 14 / screen=5.4"],
+    )
+
+    expect_plans(done, 0, ["c / 14 / en"], "a -> c: 1 of 1 run\n")
+    expect done.stderr.lines().last_items(3) == [
+      "warning: the lab has no y to replace a",
+      "warning: the lab has no z to replace a",
+      "warning: the lab has no x to replace e",
+    ]
+  })
+}
+
+test "a warning explains why a phone with a misspelled screen went to a tablet" with scenarios {
+  with_tool(() => {
+    done = run_plan(
+      [`"e": {"properties": {"screen": 6.1}}`, `"a": {"properties": {"scren": 6.1}}`],
+      [nearest_screen],
+      [matrix_json("a / 14 / en")],
+      ["tablet / 14 / screen=12.9", "c / 14 / screen=6.1"],
+    )
+
+    warning = "warning: a doesn't state the preferred property screen\n"
+    expect_plans(done, 0, ["tablet / 14 / en"], warning)
+  })
+}
+
+test "a listed phone is warned of for each essential property that it doesn't match"
+    with scenarios {
+  with_tool(() => {
+    done = run_plan(
+      [
+        `
+          "a": {"properties": {"os": "ios", "nfc": true, "screen": 6.1}, "essential": ["nfc", "os"],
+                "replace_with": ["d", "x", "c"]}
+          `,
+      ],
+      [nearest_screen, `"essential": ["os"]`],
+      [matrix_json("a / 14 / en")],
+      ["b / 14 / os=ios nfc=true screen=6.1", "c / 14 / os=iOS nfc=true", "d / 14 / nfc=false"],
+    )
+
+    expect_plans(done, 0, ["b / 14 / en"], "a -> b: 1 of 1 run\n")
+    expect done.stderr.lines().last_items(4) == [
+      "warning: the lab has no x to replace a",
+      "warning: a can't be replaced by c, which doesn't match os",
+      "warning: a can't be replaced by d, which doesn't match nfc",
+      "warning: a can't be replaced by d, which doesn't match os",
+    ]
+  })
+}
+
+test "a stand-in that the lab lacks is warned of last, even if no matrix needs it" with scenarios {
+  with_tool(() => {
+    done = run_plan(
+      [
+        `"a": {"properties": {"os": "ios", "screen": 4}}`,
+        `"e": {"properties": {"os": "android"}, "replace_with": ["a"]}`,
+      ],
+      [
+        nearest_screen,
+        `"essential": ["os"]`,
+        `"systems": {"instead": {"9": ["11", "10"], "13": ["14.0", "15"]}}`,
+      ],
+      [matrix_json("a / 13 / en")],
+      ["a / 14 15 / os=ios screen=4"],
+    )
+
+    expect_plans(done, 0, ["a / 15 / en"], "a / 13 -> a / 15: 1 of 1 run\n")
+    expect done.stderr.lines().last_items(5) == [
+      "warning: e doesn't state the preferred property screen",
+      "warning: e can't be replaced by a, which doesn't match os",
+      "warning: system 13 can't be replaced by 14.0, which the lab lacks",
+      "warning: system 9 can't be replaced by 10, which the lab lacks",
+      "warning: system 9 can't be replaced by 11, which the lab lacks",
+    ]
+  })
 }
