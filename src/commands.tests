@@ -67,9 +67,14 @@ pub fn run_plan(phones: [Text], rules: [Text], matrices: [Text], lab: [Str]) -> 
 data NewPlan { grids: List<Grid> }
 data NewPlans is json.Json { plans: List<NewPlan> }
 
+// The grids that were printed for each matrix.
+pub fn grids_in(done: CommandResult) -> List<List<Grid>> {
+  json.decode<NewPlans>(done.stdout).plans.map(written => written.grids)
+}
+
 // Each of `plans` is a plan's grids, with commas between them, and without their orientation.
 pub fn expect_plans(done: CommandResult, exit_code: Int, plans: [Str], reported: Str) {
   expect done.exit_code == exit_code and done.stderr.contains(reported)
-  expect json.decode<NewPlans>(done.stdout).plans.map(written => written.grids)
+  expect grids_in(done)
     == plans.map(grids => grids.split(',').map(text => grid_of("{text} / portrait")))
 }

@@ -1,9 +1,10 @@
 // These tests run the real main on a simulated machine.
 import server/scenarios { CommandResult, check_all_or_nothing, read_file, run_command, write_file }
 import ./commands {
-  example_lab, example_plan, expect_plans, folding_lab, matrix_json, nearest_screen, plan_json,
-  replaced_with, run_plan, with_tool,
+  example_lab, example_plan, expect_plans, folding_lab, grids_in, matrix_json, nearest_screen,
+  plan_json, replaced_with, run_plan, with_tool,
 }
+import ./helpers { grid_of }
 import ./model
 import ./worlds
 
@@ -345,6 +346,115 @@ test "a null list, or one that names its own phone, is refused" with scenarios {
   })
 }
 
+const bare_a = `"a": {"properties": {}}`
+
+test "an excluded addition and a possible misspelling are reported, and the exit code is 0"
+    with scenarios {
+  with_tool(() => {
+    exceptions = `
+      "add": [{"languages": ["en"], "orientations": ["landscape"]}],
+      "exclude": [{"systems": ["13"], "orientations": ["landscape"]},
+                  {"devices": ["aa", "x"]}, {"languages": ["dee"]}]
+      `
+
+    matrix = matrix_json("a / 13 14 / de en", [exceptions])
+    done = run_plan([bare_a], [], [matrix], ["a / 13 14 /", "x / 14 /"])
+    expect done.exit_code == 0
+    expect grids_in(done)
+      == [[grid_of("a / 13 14 / de en / portrait"), grid_of("a / 14 / en / landscape")]]
+    expect done.stderr.lines() == [
+      "m: 5 runs wanted (5 kept, 0 moved, 0 lost), now 5 runs in 2 grids",
+      "  Added, but also excluded, so left out:",
+      "    a / 13 / en / landscape",
+      "  Excluded, but never listed (misspelled?):",
+      "    devices: aa",
+      "    languages: dee",
+    ]
+  })
+}
+
+test "a phone's own essential property loses its matrix, and the next matrix is still written"
+    with scenarios {
+  with_tool(() => {
+    done = run_plan(
+      [
+        `"a": {"properties": {"os": "android"}}`,
+        `"f": {"properties": {"os": "android", "folds": true}, "essential": ["folds"]}`,
+      ],
+      [`"essential": ["os"]`],
+      [matrix_json("f / 14 / en", name: "folding"), matrix_json("a / 14 / en", name: "smoke")],
+      ["a / 14 / os=android folds=false"],
+    )
+
+    expect done.exit_code == 1 and grids_in(done) == [[], [grid_of("a / 14 / en / portrait")]]
+    expect done.stderr.lines() == [
+      "folding: 1 run wanted (0 kept, 0 moved, 1 lost), now 0 runs in 0 grids",
+      "  Lost runs:",
+      "    f: 1 run, no phone in the lab qualifies (essential: os, folds)",
+      "      f / 14 / en / portrait",
+      "  No longer tested at all:",
+      "    devices: f",
+      "    systems: 14",
+      "    languages: en",
+      "    orientations: portrait",
+      "smoke: 1 run wanted (1 kept, 0 moved, 0 lost), now 1 run in 1 grid",
+    ]
+  })
+}
+
+test "a substitute that one matrix excludes still takes the runs of another" with scenarios {
+  with_tool(() => {
+    axes = "a / 14 / de en"
+    one = matrix_json(axes, [`"exclude": [{"devices": ["c"], "languages": ["de"]}]`], name: "one")
+    done = run_plan([bare_a], [], [one, matrix_json(axes, name: "two")], ["c / 14 /"])
+
+    lost = "    a: 1 run, excluded on every phone that qualifies and has the system\n"
+    expect_plans(done, 1, ["c / 14 / en", "c / 14 / de en"], lost + "      a / 14 / de / portrait")
+  })
+}
+
+test "of runs that become the same, all are merged but the first that keeps its system"
+    with scenarios {
+  with_tool(() => {
+    done = run_plan(
+      [bare_a, `"b": {"properties": {}}`],
+      [same_major],
+      [matrix_json("b a / 16.4 16.6 / en")],
+      ["c / 16.6 /"],
+    )
+
+    reported = """
+      m: 4 runs wanted (0 kept, 4 moved, 0 lost), now 1 run in 1 grid
+        Substitutions:
+          b -> c: 1 of 2 runs
+            b / 16.6 / en / portrait
+          a -> c: 1 of 2 runs, 1 merged with what c already runs
+            a / 16.6 / en / portrait
+        Changed systems:
+          b / 16.4 -> c / 16.6: 1 of 1 run, 1 merged with what c already runs
+          a / 16.4 -> c / 16.6: 1 of 1 run, 1 merged with what c already runs
+      """
+
+    expect_plans(done, 0, ["c / 16.6 / en"], reported)
+  })
+}
+
+test "equally near phones go by the lab's order, and equally large grids by their first runs"
+    with scenarios {
+  with_tool(() => {
+    done = run_plan(
+      [`"a": {"properties": {"screen": 6.1}}`],
+      [nearest_screen],
+      [matrix_json("a / 9 10 11 12 / en")],
+      ["z / 9 10 / screen=6.2", "y / 9 10 11 12 / screen=6.0"],
+    )
+
+    moves = "    a -> z: 2 of 4 runs\n      a / 10, 9 / en / portrait\n    a -> y: 2 of 4 runs"
+    expect_plans(done, 0, ["y / 11 12 / en, z / 10 9 / en"], moves)
+    expect done.stdout.contains(`"systems": ["10", "9"]`)
+  })
+}
+
 test "the command's grids, report and exit code are the model's" (seed: u64) with scenarios {
   var world = worlds.some_world(seed)
   if each(false, true) { world = worlds.with_stand_ins(world, seed) }
@@ -394,7 +504,7 @@ test "a refused plan leaves an earlier result as it was" with scenarios {
 
 test "an input is never overwritten" with scenarios {
   with_tool(() => {
-    out = each("plan", "lab", "./plan")
+    out = each("plan", "lab", "./plan", "./lab")
     expect run_command("plan lab -o {out}") == refused("--out would overwrite an input")
     expect read_file("plan") == example_plan and read_file("lab") == example_lab
   })
@@ -406,6 +516,9 @@ test "plans that can't be written make the exit code 3" with scenarios {
       exit_code: 3,
       stderr: "regrid: couldn't write the plans: gone/new: no such file or folder\n",
     }
+
+    expect read_file("gone/new") is none
+    expect read_file("plan") == example_plan and read_file("lab") == example_lab
   })
 }
 

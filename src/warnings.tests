@@ -256,3 +256,28 @@ test "a stand-in that the lab lacks is warned of last, even if no matrix needs i
     ]
   })
 }
+
+test "the six kinds of warning come in their order, even for a plan with no matrices"
+    with scenarios {
+  with_tool(() => {
+    done = run_plan(
+      [
+        `"a": {"properties": {"os": "ios", "screen": 6.1}, "replace_with": ["x", "c"]}`,
+        `"b": {"properties": {"os": "ios"}}`,
+      ],
+      [`"essential": ["os"]`, nearest_screen, `"systems": {"instead": {"13": ["14.0"]}}`],
+      [],
+      ["b / 14 / os=android", "c / 14 /"],
+    )
+
+    expect done.exit_code == 0 and done.stdout == "\{\"plans\": []}\n"
+    expect done.stderr.lines() == [
+      "warning: no phone in the lab states screen",
+      "warning: the plan and the lab disagree about os on b",
+      "warning: the lab has no x to replace a",
+      "warning: b doesn't state the preferred property screen",
+      "warning: a can't be replaced by c, which doesn't match os",
+      "warning: system 13 can't be replaced by 14.0, which the lab lacks",
+    ]
+  })
+}
