@@ -4,9 +4,7 @@ part proofs/plain
 
 import ./cover { times_run }
 import ./grid { Axis, Grid, Run }
-import ./plan { Outcome }
-
-type Outcomes = Map<Run, Outcome>
+import ./outcome { Outcomes }
 
 // Whether `run` is among those that a written grid comes to, after exclusions, substitutions and
 // losses. An excluded run has no outcome.

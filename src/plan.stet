@@ -2,33 +2,15 @@
 import ./cover { times_run }
 import ./grid { Grid, Run }
 import ./matrix { Matrix, Pattern, matches_any }
+import ./outcome { Loss, Outcome, Outcomes, on_device, performed_runs }
 import ./phones { Lab, OldPhone, Rules }
 import ./plain { has_runs, stay_plain }
 
 pub data Plan { phones: Map<Text, OldPhone>, rules: Rules, matrices: List<Matrix> }
 
-// Why a run was lost.
-pub type Loss = no_match | no_system | all_excluded | stand_ins_excluded
-
-// What became of a wanted run. `moved` holds the name of the substitute. A run that's `changed` is
-// performed on a stand-in for its system, by its own phone or a substitute.
-pub type Outcome = kept | moved(Text) | changed(device: Text, system: Text) | lost(Loss)
-
-pub data Conversion { matrix: Matrix, outcomes: Map<Run, Outcome>, grids: List<Grid> }
+pub data Conversion { matrix: Matrix, outcomes: Outcomes, grids: List<Grid> }
 
 pub fn Conversion.lost_count(self) -> Int { @outcomes.count((_, outcome) => outcome is :lost(_)) }
-
-pub fn on_device(run: Run, device: Text) -> Run { Run { ..run, device } }
-
-// The run that the lab performs for this wanted run, if there is one.
-pub fn Outcome.performed(self, wanted: Run) -> Run? {
-  match self {
-    :kept => wanted
-    :moved(device) => on_device(wanted, device)
-    :changed(device, system) => Run { ..wanted, device, system }
-    :lost(_) => none
-  }
-}
 
 // The claims use these in place of the code's own tests, so that a slip in one of those shows.
 spec fn has_phone_with(lab: Lab, device: Text, system: Text) -> Bool {
@@ -352,12 +334,12 @@ pub spec fn Plan.describes_phones_of(self, matrix: Matrix) -> Bool {
   }
 }
 
-fn Plan.place_all(self, matrix: Matrix, lab: Lab) -> Map<Run, Outcome> {
+fn Plan.place_all(self, matrix: Matrix, lab: Lab) -> Outcomes {
   proved require @describes_phones_of(matrix)
   claim every run: Run { result.has(run) == matrix.wants(run) }
   claim every run, outcome in result { @is_fair(matrix, lab, run, outcome) }
 
-  var rankings = Map<Text, List<Text>>(), outcomes = Map<Run, Outcome>()
+  var rankings = Map<Text, List<Text>>(), outcomes = Outcomes()
   stand_ins = @stand_ins(matrix, lab)
   widened = matrix.exclusions_on(all_stand_ins(stand_ins))
   wanted = matrix.wanted_runs()
@@ -388,14 +370,6 @@ fn Plan.place_all(self, matrix: Matrix, lab: Lab) -> Map<Run, Outcome> {
   }
 
   outcomes
-}
-
-fn performed_runs(outcomes: Map<Run, Outcome>) -> Set<Run> {
-  claim every run: Run {
-    result.has(run) == any wanted, outcome in outcomes { outcome.performed(wanted) == run }
-  }
-
-  Set.of(outcomes.filter_map((wanted, outcome) => outcome.performed(wanted)))
 }
 
 // Whether `run` tests what `wanted` would have. It doesn't use the code's way of moving a run.

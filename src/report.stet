@@ -3,8 +3,9 @@ import printf
 import ./cover
 import ./grid { Axis, Grid, Run }
 import ./matrix { Matrix }
+import ./outcome { Loss, Outcome, on_device }
 import ./phones { Lab }
-import ./plan { Conversion, Loss, Outcome, Plan }
+import ./plan { Conversion, Plan }
 
 // The runs of one old phone that moved to one substitute, or from one system to one stand-in. A run
 // is merged if it was already going to be performed, so that two wanted runs have become one.
@@ -34,7 +35,7 @@ spec fn Changes.merged_count(self, phone: Text, device: Text) -> Int {
 spec fn is_merged(outcomes: Map<Run, Outcome>, at: Int, phone: Text, device: Text) -> Bool {
   if at < 0 or at >= outcomes.size { return false }
   run = outcomes.key_at(at)
-  target = plan.on_device(run, device)
+  target = on_device(run, device)
   run.device == phone
     and outcomes.value_at(at) == :moved(device)
     and (outcomes.get(target) == :kept or was_moved_to(outcomes, at, target))
@@ -43,8 +44,7 @@ spec fn is_merged(outcomes: Map<Run, Outcome>, at: Int, phone: Text, device: Tex
 // Whether one of the runs before position `end` moved onto `target`.
 spec fn was_moved_to(outcomes: Map<Run, Outcome>, end: Int, target: Run) -> Bool {
   any at in 0..min(end, outcomes.size) {
-    outcomes.value_at(at) is :moved(device)
-      and plan.on_device(outcomes.key_at(at), device) == target
+    outcomes.value_at(at) is :moved(device) and on_device(outcomes.key_at(at), device) == target
   }
 }
 
@@ -116,7 +116,7 @@ fn changes_in(conversion: Conversion) -> Changes {
         edit substitution =
           changes.substitutions.get_or_insert((run.device, device), Substitution {})
         substitution.runs.add(run)
-        target = plan.on_device(run, device)
+        target = on_device(run, device)
         if conversion.outcomes.get(target) is some(:kept) or not moved_to.add(target) {
           substitution.merged_count += 1
         }
