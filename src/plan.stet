@@ -4,7 +4,7 @@ import ./grid { Grid, Run }
 import ./matrix { Matrix, Pattern, matches_any }
 import ./outcome { Loss, Outcome, Outcomes, on_device, performed_runs }
 import ./phones { Lab, OldPhone, Rules }
-import ./plain { has_runs, stay_plain }
+import ./merging { has_runs, stay_plain }
 
 pub data Plan { phones: Map<Text, OldPhone>, rules: Rules, matrices: List<Matrix> }
 
@@ -470,7 +470,7 @@ pub fn Plan.convert(self, matrix: Matrix, lab: Lab) -> Conversion {
     fair_runs_are_allowed(self, matrix, lab, wanted, outcome)
   }
 
-  grids = plain.grids_for([matrix.base] + matrix.additions, outcomes, performed_runs(outcomes))
+  grids = merging.grids_for([matrix.base] + matrix.additions, outcomes, performed_runs(outcomes))
   Conversion { matrix, outcomes, grids }
 }
 

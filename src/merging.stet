@@ -1,6 +1,6 @@
-// Merges a matrix's runs one written grid at a time, which may give fewer grids than merging them
-// all together does.
-part proofs/plain
+// Chooses between two ways to merge a matrix's runs into grids: all together, or one written grid
+// at a time. The written grids are the matrix's own and its additions.
+part proofs/merging
 
 import ./cover { times_run }
 import ./grid { Axis, Grid, Run }

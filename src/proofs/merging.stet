@@ -1,5 +1,5 @@
 // Why a written grid needs at most one grid, if they all stay complete and apart.
-part of plain
+part of merging
 
 spec fn is_all_from(written: [Grid], outcomes: Outcomes, performed: Set<Run>) -> Bool {
   every run: Run {
