@@ -2,7 +2,7 @@
 // and axes by slashes, as in "a b / 14 / en de / portrait".
 import ./grid { Grid, Run }
 import ./matrix { Matrix, Pattern }
-import ./phones { Lab, LabPhone, Number, OldPhone, Properties, Value }
+import ./phones { Lab, LabPhone, Measurement, OldPhone, Properties, Value }
 
 pub fn names(text: Str) -> Set<Text> { Set.of(text.words().map(word => "{word}")) }
 
@@ -53,7 +53,7 @@ pub fn properties_of(text: Str) -> Properties {
   var properties = Properties()
   for word in text.words() {
     (name, some(value)) = word.cut('=') else panic("a property has a value")
-    properties[name] = if Number.read(value) is some(number) {
+    properties[name] = if Measurement.read(value) is some(number) {
       Value.number(number)
     } else if value is "true" | "false" {
       Value.flag(value == "true")

@@ -243,7 +243,7 @@ fn expect_nulls_refused(text: Str, read_text: fn(Str) fails Invalid) {
 test "a null anywhere in a plan or a lab is refused, with the place" (seed: u64) {
   var world = worlds.some_world(seed)
   if each(false, true) { world = worlds.with_stand_ins(world, seed) }
-  if each(false, true) { world = worlds.with_lists(world, seed) }
+  if each(false, true) { world = worlds.with_replacements(world, seed) }
   expect_nulls_refused(world.plan_json(), text => { _ = read_plan(text) })
   expect_nulls_refused(world.lab_json(), text => { _ = read_lab(text, Rules {}) })
 }

@@ -40,7 +40,7 @@ test "a matrix that loses every run is still written, with no grids" with scenar
   })
 }
 
-// The lab has phone a, and nothing that can stand in for phone b.
+// The lab has phone a, and nothing that can replace phone b.
 const picky_lab = `{"phones": {"a": {"systems": ["14"]}}}`
 
 // A plan with a matrix of one run for each of these phones. The matrices are named m0, m1 and so
@@ -458,7 +458,7 @@ test "equally near phones go by the lab's order, and equally large grids by thei
 test "the command's grids, report and exit code are the model's" (seed: u64) with scenarios {
   var world = worlds.some_world(seed)
   if each(false, true) { world = worlds.with_stand_ins(world, seed) }
-  if each(false, true) { world = worlds.with_lists(world, seed) }
+  if each(false, true) { world = worlds.with_replacements(world, seed) }
   with_tool(() => {
     write_file("plan", world.plan_json())
     write_file("lab", world.lab_json())

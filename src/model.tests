@@ -6,16 +6,17 @@ import ./output
 import ./report
 import ./warnings
 import ./worlds {
-  Lists, Matrix, Phone, Point, Property, Rule, World, fields, name_of, some_plain_world,
-  some_ragged_world, some_world, system_names, with_lists, with_point_releases, with_stand_ins,
+  Axes, Matrix, Phone, Point, Property, Rule, World, fields, name_of, some_plain_world,
+  some_ragged_world, some_world, system_names, with_replacements, with_point_releases,
+  with_stand_ins,
 }
 
-fn points_in(lists: Lists) -> List<Point> {
+fn points_in(axes: Axes) -> List<Point> {
   var points = List<Point>()
-  for device in lists[0] {
-    for system in lists[1] {
-      for language in lists[2] {
-        for orientation in lists[3] { points.push([device, system, language, orientation]) }
+  for device in axes[0] {
+    for system in axes[1] {
+      for language in axes[2] {
+        for orientation in axes[3] { points.push([device, system, language, orientation]) }
       }
     }
   }
@@ -29,18 +30,18 @@ fn on_system(point: Point, id: Int, system: Int) -> Point { [id, system, point[2
 
 fn is_excluded(matrix: Matrix, point: Point) -> Bool {
   matrix.exclusions.any(
-    lists => [0, 1, 2, 3].all(axis => lists[axis].is_empty() or lists[axis].has(point[axis]))
+    axes => [0, 1, 2, 3].all(axis => axes[axis].is_empty() or axes[axis].has(point[axis]))
   )
 }
 
-fn written_points(matrix: Matrix, lists: Lists) -> List<Point> {
+fn written_points(matrix: Matrix, axes: Axes) -> List<Point> {
   points_in(List.filled_by(4, axis => {
-    if lists[axis].is_empty() { copy matrix.base[axis] } else { copy lists[axis] }
+    if axes[axis].is_empty() { copy matrix.base[axis] } else { copy axes[axis] }
   }))
 }
 
 fn added_points(matrix: Matrix) -> List<Point> {
-  matrix.additions.flat_map(lists => written_points(matrix, lists))
+  matrix.additions.flat_map(axes => written_points(matrix, axes))
 }
 
 // In the order that the matrix lists them.
@@ -183,8 +184,8 @@ fn is_complete(points: [Point]) -> Bool {
 // What each written grid comes to, without those that come to nothing.
 fn written_parts(world: World, matrix: Matrix) -> List<List<Point>> {
   ([matrix.base] + matrix.additions)
-    .map(lists => {
-      wanted = written_points(matrix, lists).filter(point => not is_excluded(matrix, point))
+    .map(axes => {
+      wanted = written_points(matrix, axes).filter(point => not is_excluded(matrix, point))
       performed_for(world, matrix, wanted)
     })
     .filter(part => not part.is_empty())
@@ -398,8 +399,8 @@ fn report_lines(world: World, matrix: Matrix, grid_count: Int) -> List<Text> {
 
   overruled = Set.of(added_points(matrix).filter(point => is_excluded(matrix, point))).keys()
   unknown = value_lines((axis, value) => {
-    matrix.exclusions.any(lists => lists[axis].has(value))
-      and not ([matrix.base] + matrix.additions).any(lists => lists[axis].has(value))
+    matrix.exclusions.any(axes => axes[axis].has(value))
+      and not ([matrix.base] + matrix.additions).any(axes => axes[axis].has(value))
       and not (axis == 0 and world.lab.any(phone => phone.id == value))
       and not (axis == 1
         and lab_has(world, value)
@@ -544,5 +545,5 @@ test "so are they when phones list their replacements" (seed: u64) {
   set_time_limit(120s)
   var world = if each(false, true) { some_plain_world(seed) } else { some_world(seed) }
   if each(false, true) { world = with_stand_ins(world, seed) }
-  expect_model_conversion(with_lists(world, seed))
+  expect_model_conversion(with_replacements(world, seed))
 }

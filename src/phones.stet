@@ -1,13 +1,13 @@
-// Phones, and the rules that say which of the lab's can stand in for an old one.
+// Phones, and the rules that say which of the lab's can replace an old one.
 part proofs/phones
 
 import json { Json }
 import ./systems { SystemRules }
 
 // Exact, so that 6.0 and 6.2 are equally near to 6.1.
-pub type Number = Decimal(6)
+pub type Measurement = Decimal(6)
 
-pub type Value = text(Text) | number(Number) | flag(Bool)
+pub type Value = text(Text) | number(Measurement) | flag(Bool)
 pub Value is Json { tag = :untagged }
 
 pub type Properties = Map<Text, Value>

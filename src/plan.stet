@@ -373,7 +373,7 @@ fn Plan.place_all(self, matrix: Matrix, lab: Lab) -> Outcomes {
 }
 
 // Whether `run` tests what `wanted` would have. It doesn't use the code's way of moving a run.
-spec fn Plan.stands_in_for(self, matrix: Matrix, lab: Lab, run: Run, wanted: Run) -> Bool {
+spec fn Plan.tests_the_same(self, matrix: Matrix, lab: Lab, run: Run, wanted: Run) -> Bool {
   (run.system == wanted.system or @may_replace(matrix, wanted.system, run.system))
     and run.language == wanted.language
     and run.orientation == wanted.orientation
@@ -417,14 +417,14 @@ pub fn Plan.convert(self, matrix: Matrix, lab: Lab) -> Conversion {
   // Nothing goes untested without being marked as lost, and nothing is run that nobody asked for.
   claim every wanted, outcome in result.outcomes {
     outcome is :lost(_) or any run: Run {
-      times_run(result.grids, run) == 1 and @stands_in_for(matrix, lab, run, wanted)
+      times_run(result.grids, run) == 1 and @tests_the_same(matrix, lab, run, wanted)
     }
   }
 
   claim every run: Run {
     if times_run(result.grids, run) > 0 {
       any wanted: Run {
-        matrix.wants(wanted) and @stands_in_for(matrix, lab, run, wanted)
+        matrix.wants(wanted) and @tests_the_same(matrix, lab, run, wanted)
       }
     }
   }
@@ -474,7 +474,7 @@ pub fn Plan.convert(self, matrix: Matrix, lab: Lab) -> Conversion {
   Conversion { matrix, outcomes, grids }
 }
 
-spec fn Plan.differs_only_in_lists(self, other: Plan) -> Bool {
+spec fn Plan.differs_only_in_replacements(self, other: Plan) -> Bool {
   identical(@rules, other.rules) and every name: Text {
     match (@phones.get(name), other.phones.get(name)) {
       (some(phone), some(twin)) =>
@@ -487,8 +487,8 @@ spec fn Plan.differs_only_in_lists(self, other: Plan) -> Bool {
 
 // Whatever `replace_with` says, the same runs are kept, the same change system and the same are
 // lost.
-pub proof fn lists_only_choose_the_phone(one: Plan, other: Plan, matrix: Matrix, lab: Lab) {
-  require one.differs_only_in_lists(other)
+pub proof fn replacements_only_choose_the_phone(one: Plan, other: Plan, matrix: Matrix, lab: Lab) {
+  require one.differs_only_in_replacements(other)
   require one.describes_phones_of(matrix), other.describes_phones_of(matrix)
   claim every run, outcome in one.convert(matrix, lab).outcomes {
     other.convert(matrix, lab).outcomes.get(run) is some(counterpart) and match outcome {

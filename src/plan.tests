@@ -151,7 +151,7 @@ test "a list changes nothing but where a run goes that has to leave its phone" (
   var world = worlds.some_world(seed)
   if each(false, true) { world = worlds.with_stand_ins(world, seed) }
   (unlisted, lab) = world.plan_and_lab()
-  (plan, _) = worlds.with_lists(world, seed).plan_and_lab()
+  (plan, _) = worlds.with_replacements(world, seed).plan_and_lab()
   for matrix in plan.matrices {
     outcomes = plan.convert(matrix, lab).outcomes
     for run, before in unlisted.convert(matrix, lab).outcomes {

@@ -3,7 +3,7 @@ import ./phones { Rules }
 import ./systems { SystemRules }
 import ./worlds
 
-// Phone a is wanted on two systems and in two languages, and any phone may stand in for it. Any
+// Phone a is wanted on two systems and in two languages, and any phone may replace it. Any
 // version may stand in for another with the same first number.
 fn report_lines(
   lab: [Str],

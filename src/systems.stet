@@ -5,10 +5,10 @@ pub data SystemRules { instead: Map<Text, Set<Text>> = Map(), same_major: Bool =
 
 // How many digits a whole number has without its leading zeros, and those digits. That compares as
 // the number does, however long it is.
-type Number = (Int, Text)
+type VersionPart = (Int, Text)
 
 // It has no zeros at its end, other than its first number, so that it compares as a list.
-type Version = List<Number>
+type Version = List<VersionPart>
 
 fn version_of(name: Str) -> Version? {
   var numbers = Version()

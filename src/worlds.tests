@@ -22,7 +22,7 @@ pub fn name_of(axis: Int, value: Int) -> Text {
 }
 
 // The values on each axis. An empty list is an axis that's left out.
-pub type Lists = List<List<Int>>
+pub type Axes = List<List<Int>>
 
 pub type Property = os | nfc | maker | screen
 
@@ -49,9 +49,9 @@ pub type Rule = same(Property) | nearest_screen
 
 pub data Matrix {
   name: Text,
-  base: Lists,
-  additions: List<Lists>,
-  exclusions: List<Lists>,
+  base: Axes,
+  additions: List<Axes>,
+  exclusions: List<Axes>,
   exact: List<Int> = [],
 }
 
@@ -74,7 +74,7 @@ fn some_below(edit rng: random.Rng, size: Int) -> List<Int> {
   values
 }
 
-fn some_lists(edit rng: random.Rng, sizes: [Int], is_partial: Bool) -> Lists {
+fn some_axes(edit rng: random.Rng, sizes: [Int], is_partial: Bool) -> Axes {
   sure = rng.below(4)
   List.filled_by(4, axis => {
     if is_partial and axis != sure and rng.below(3) == 0 {
@@ -90,9 +90,9 @@ fn some_matrix(edit rng: random.Rng, name: Text) -> Matrix {
   exclusion_count = rng.below(4)
   Matrix {
     name,
-    base: some_lists(edit rng, plan_sizes, false),
-    additions: List.filled_by(addition_count, _ => some_lists(edit rng, plan_sizes, true)),
-    exclusions: List.filled_by(exclusion_count, _ => some_lists(edit rng, all_sizes, true)),
+    base: some_axes(edit rng, plan_sizes, false),
+    additions: List.filled_by(addition_count, _ => some_axes(edit rng, plan_sizes, true)),
+    exclusions: List.filled_by(exclusion_count, _ => some_axes(edit rng, all_sizes, true)),
   }
 }
 
@@ -132,16 +132,16 @@ pub fn some_world(seed: u64) -> World {
   World { old_phones, lab, essential, prefer, matrices }
 }
 
-fn are_apart(one: Lists, other: Lists) -> Bool {
+fn are_apart(one: Axes, other: Axes) -> Bool {
   [0, 1, 2, 3].any(axis => not one[axis].any(value => other[axis].has(value)))
 }
 
 // Its written grids share no run, though an exclusion or a substitute may yet cut or join them.
 fn some_plain_matrix(edit rng: random.Rng, name: Text) -> Matrix {
-  var grids = List<Lists>()
+  var grids = List<Axes>()
   for _ in 0..12 {
-    lists = some_lists(edit rng, plain_sizes, false)
-    if grids.all(earlier => are_apart(earlier, lists)) { grids.push(lists) }
+    axes = some_axes(edit rng, plain_sizes, false)
+    if grids.all(earlier => are_apart(earlier, axes)) { grids.push(axes) }
   }
 
   exclusion_count = rng.below(2)
@@ -149,7 +149,7 @@ fn some_plain_matrix(edit rng: random.Rng, name: Text) -> Matrix {
     name,
     base: grids[0],
     additions: copy grids[1..],
-    exclusions: List.filled_by(exclusion_count, _ => some_lists(edit rng, all_sizes, true)),
+    exclusions: List.filled_by(exclusion_count, _ => some_axes(edit rng, all_sizes, true)),
   }
 }
 
@@ -175,7 +175,7 @@ pub fn some_ragged_world(seed: u64) -> World {
   var world = some_plain_world(seed), rng = random.new(seed +% 3)
   world.matrices = List.filled_by(2, at => {
     grids = List.filled_by(4, _ => {
-      some_lists(edit rng, [3, 4, 8, 6], false).map(values => copy values.first_items(3))
+      some_axes(edit rng, [3, 4, 8, 6], false).map(values => copy values.first_items(3))
     })
 
     hole = grids[0].map(values => copy values[..1])
@@ -186,7 +186,7 @@ pub fn some_ragged_world(seed: u64) -> World {
 }
 
 pub fn Matrix.systems(self) -> List<Int> {
-  Set.of(([@base] + @additions).flat_map(lists => lists[1])).keys()
+  Set.of(([@base] + @additions).flat_map(axes => axes[1])).keys()
 }
 
 // Gives the world other systems, which the lab often lacks, and rules for their stand-ins.
@@ -196,9 +196,9 @@ pub fn with_stand_ins(take world: World, seed: u64) -> World {
   rng.shuffle(edit renamed)
   for edit matrix in world.matrices {
     matrix.base[1] = matrix.base[1].map(system => renamed[system])
-    for edit lists in matrix.additions { lists[1] = lists[1].map(system => renamed[system]) }
-    for edit lists in matrix.exclusions {
-      if not lists[1].is_empty() { lists[1] = some_below(edit rng, count) }
+    for edit axes in matrix.additions { axes[1] = axes[1].map(system => renamed[system]) }
+    for edit axes in matrix.exclusions {
+      if not axes[1].is_empty() { axes[1] = some_below(edit rng, count) }
     }
 
     matrix.exact = matrix.systems().filter(_ => rng.below(6) == 0)
@@ -238,7 +238,7 @@ pub fn with_point_releases(take world: World, seed: u64) -> World {
 }
 
 // Gives most of the plan's phones a list of replacements. No lab has phone 6.
-pub fn with_lists(take world: World, seed: u64) -> World {
+pub fn with_replacements(take world: World, seed: u64) -> World {
   var rng = random.new(seed +% 2)
   for edit phone in world.old_phones {
     if rng.below(4) == 0 { continue }
@@ -256,12 +256,12 @@ fn names_json(properties: [Property]) -> Text {
   json.encode(properties.map(property => "{property.name}"))
 }
 
-fn members(lists: Lists) -> Text {
-  given = [0, 1, 2, 3].filter(axis => not lists[axis].is_empty())
-  given.map(axis => "\"{fields[axis]}\": {quoted(axis, lists[axis])}").join(", ")
+fn members(axes: Axes) -> Text {
+  given = [0, 1, 2, 3].filter(axis => not axes[axis].is_empty())
+  given.map(axis => "\"{fields[axis]}\": {quoted(axis, axes[axis])}").join(", ")
 }
 
-fn objects(all: [Lists]) -> Text { all.map(lists => "\{{members(lists)}}").join(", ") }
+fn objects(all: [Axes]) -> Text { all.map(axes => "\{{members(axes)}}").join(", ") }
 
 fn Phone.entry(self, more: Str) -> Text {
   stated = @stated.map((property, value) => "\"{property.name}\": {spellings(property)[value]}")
@@ -287,8 +287,8 @@ fn Matrix.json(self) -> Text {
 // The member of `rules` that follows the others, if there is one.
 fn World.systems_member(self) -> Text {
   if @instead.is_empty() and not @same_major { return "" }
-  lists = @instead.map((system, others) => "\"{system_names[system]}\": {quoted(1, others)}")
-  ", \"systems\": \{\"instead\": \{{lists.join(", ")}}, \"same_major\": {@same_major}}"
+  entries = @instead.map((system, others) => "\"{system_names[system]}\": {quoted(1, others)}")
+  ", \"systems\": \{\"instead\": \{{entries.join(", ")}}, \"same_major\": {@same_major}}"
 }
 
 pub fn World.plan_json(self) -> Text {
