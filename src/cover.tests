@@ -63,7 +63,7 @@ test "any runs are covered exactly, by grids that can't be merged, whatever thei
   expect "{cover(Set.of(runs.keys().reversed()))}" == "{grids}"
 }
 
-test "the list is as short as the best order of passes makes it" (picks: Picks, is_dense: Bool) {
+test "the grids are as few as the best order of passes makes them" (picks: Picks, is_dense: Bool) {
   runs = runs_from(picks, is_dense)
   singles = runs.map(run => Axis.all.map(axis => "{run.value(axis)}"))
   expect cover(runs).size == fewest_grids(singles, [0, 1, 2, 3])

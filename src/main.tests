@@ -188,7 +188,8 @@ test "a run doesn't move to an excluded version that the lab writes differently"
   })
 }
 
-test "it goes to the next stand-in, even without `same_major`" with scenarios {
+test "a run that's excluded on a stand-in's version goes to the next, even without `same_major`"
+    with scenarios {
   with_tool(() => {
     done = run_plan(
       [phone_a],
@@ -244,7 +245,7 @@ test "runs that change to a system that's wanted anyway are merged" with scenari
   })
 }
 
-test "a phone's list beats the preferences, for that phone alone" with scenarios {
+test "a phone's `replace_with` beats the preferences, for that phone alone" with scenarios {
   with_tool(() => {
     done = run_plan(
       [replaced_with("a", `["c"]`), `"e": {"properties": {"screen": 6.1}}`],
@@ -284,7 +285,7 @@ test "a run that's excluded on a listed phone doesn't follow that phone's own li
   })
 }
 
-test "a run that the lab offers on its own phone stays there, whatever the list says"
+test "a run that the lab offers on its own phone stays there, whatever `replace_with` says"
     with scenarios {
   with_tool(() => {
     done = run_plan(
@@ -335,7 +336,7 @@ test "a listed phone that differs in an essential property gets no run, even one
   })
 }
 
-test "a null list, or one that names its own phone, is refused" with scenarios {
+test "a null `replace_with`, or one that names its own phone, is refused" with scenarios {
   with_tool(() => {
     matrix = matrix_json("a / 14 / en")
     lab: [Str] = ["a / 14 / screen=6.1", "b / 14 / screen=6.1"]

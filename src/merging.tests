@@ -26,7 +26,7 @@ test "three grids that don't overlap come back as those three, largest first" {
   expect regridded(written, four_phones) == [0, 2, 1].map(at => grid_of(written[at]))
 }
 
-test "so do three that are still complete after an exclusion, a substitution and a loss" {
+test "three grids that stay complete after an exclusion, a substitution and a loss stay three" {
   expect regridded(
     ["a b c z / 12 14 15 / de ja / p", "d / 14 / de fr / p", "b c d / 13 15 / fr / p"],
     three_phones + ["n / 12 13 14 15 / kind=d"],
@@ -39,7 +39,7 @@ test "so do three that are still complete after an exclusion, a substitution and
     ]
 }
 
-test "so do three that are still complete after their systems change" {
+test "three grids that stay complete after their systems change stay three" {
   expect regridded(
     ["a b c / 12.1 14.1 15.1 / de / p", "d / 14.1 / de fr / p", "b c d / 13.1 15.1 / fr / p"],
     [

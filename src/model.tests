@@ -523,25 +523,27 @@ fn expect_model_conversion(world: World) {
   )
 }
 
-test "the written grids and the report are the model's" (seed: u64) {
+test "the grids and the report are the model's" (seed: u64) {
   expect_model_conversion(if each(false, true) { some_plain_world(seed) } else { some_world(seed) })
 }
 
-test "so are they when written grids have holes and overlap" (seed: u64) {
+test "the grids and the report are the model's when written grids have holes and overlap" (
+  seed: u64,
+) {
   expect_model_conversion(some_ragged_world(seed))
 }
 
-test "so are they with stand-ins" (seed: u64) {
+test "the grids and the report are the model's when systems have stand-ins" (seed: u64) {
   set_time_limit(120s)
   world = if each(false, true) { some_plain_world(seed) } else { some_world(seed) }
   expect_model_conversion(with_stand_ins(world, seed))
 }
 
-test "so are they when stand-ins take the place of whole systems" (seed: u64) {
+test "the grids and the report are the model's when stand-ins replace whole systems" (seed: u64) {
   expect_model_conversion(with_point_releases(some_plain_world(seed), seed))
 }
 
-test "so are they when phones list their replacements" (seed: u64) {
+test "the grids and the report are the model's when phones list their replacements" (seed: u64) {
   set_time_limit(120s)
   var world = if each(false, true) { some_plain_world(seed) } else { some_world(seed) }
   if each(false, true) { world = with_stand_ins(world, seed) }

@@ -98,7 +98,7 @@ test "on a stand-in, an exclusion matches every spelling, and the next phone is 
     == [:changed("far", "14"), :changed("a", "014")]
 }
 
-test "it matches no other version, and a name that isn't a version matches only itself" {
+test "a stand-in isn't excluded by another version, or by a like name that isn't a version" {
   exclusions: [Str] = ["/ 14.0.1 140 1.4 14-beta 14. v14 / /"]
   expect converted("a / 14.1 / en / p", ["a / 14.0 /"], exclusions).outcomes.values()
     == [:changed("a", "14.0")]
@@ -147,7 +147,7 @@ test "allowing stand-ins changes only runs that would have been lost" (seed: u64
   }
 }
 
-test "a list changes nothing but where a run goes that has to leave its phone" (seed: u64) {
+test "`replace_with` only changes where a run goes that has to leave its phone" (seed: u64) {
   var world = worlds.some_world(seed)
   if each(false, true) { world = worlds.with_stand_ins(world, seed) }
   (unlisted, lab) = world.plan_and_lab()

@@ -123,7 +123,7 @@ test "a value that only an exclusion names is pointed out, unless it's a phone o
     == ["  Excluded, but never listed (misspelled?):", "    devices: aa", "    languages: dee"]
 }
 
-test "nor is a system of the lab that's a stand-in for one that the matrix or an addition lists" {
+test "an excluded system of the lab isn't pointed out if it's a stand-in for a listed one" {
   lab: [Str] = ["a / 13 14 15 /", "x / 14.1 15.1 16.1 /"]
   expect report_lines(lab, ["/ 14.1 14.2 15.1 16.1 / /"], additions: ["a / 15 / en / p"])[1..]
     == ["  Excluded, but never listed (misspelled?):", "    systems: 14.2, 16.1"]

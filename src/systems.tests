@@ -37,7 +37,7 @@ test "a name that isn't a version has no near versions, and isn't one" {
   expect near("17", name) == ""
 }
 
-test "those that `instead` lists come first, in its order, and their own stand-ins don't count" {
+test "the stand-ins in `instead` come first, in its order, and their own stand-ins don't count" {
   instead: Map<Text, Set<Text>> =
     Map.of_pairs([("11", names("13 11.2 12-beta")), ("13", names("14"))])
   offered = "11.1 11.2 12-beta 13 13.1 14"

@@ -25,7 +25,7 @@ test "a property that matters and that no lab phone states is warned of once, in
     == ["warning: no phone in the lab states maker"] + of_b
 }
 
-test "disagreements come next, by phone and then by property" {
+test "disagreements follow the properties that no lab phone states, by phone and then by property" {
   expect warned(
     Rules { essential: names("os"), prefer: [:same("zoom")] },
     ["9 / os=ios nfc=true zoom=2 / nfc", "10 / os=ios /"],
@@ -61,7 +61,7 @@ test "a name can't add a line to the warnings" {
     ]
 }
 
-test "listed names that the lab lacks come after the other warnings, by phone and then by name" {
+test "replacements that the lab lacks follow the disagreements, by phone and then by name" {
   expect warned(
     Rules { essential: names("os"), prefer: [:same("zoom")] },
     ["9 / os=ios / / x 8 10", "10 / os=ios / / x Z 9"],
