@@ -177,7 +177,7 @@ fn Draft.grid(self, block: Block, names: [Set<Text>]) -> Grid {
   }
 }
 
-// Returns the largest grid first.
+// Returns the largest grid first, and grids of one size in the order of their first runs.
 pub fn cover(runs: Set<Run>) -> List<Grid> {
   claim every run: Run { times_run(result, run) == Int(runs.has(run)) }
 
@@ -195,6 +195,8 @@ pub fn cover(runs: Set<Run>) -> List<Grid> {
     counts_once(draft, point_of(run, names), grids, run)
   }
 
+  // The grids are already in the order of their first runs, and the sort is stable. That's because
+  // the first draft is sorted, and a pass leaves each merged block where its first member was.
   grids.sort_by_int(grid => -grid.size())
   grids
 }

@@ -50,7 +50,9 @@ fn first_run(grid: Grid) -> List<Text> {
   Axis.all.filter_map(axis => grid.values(axis).keys().first())
 }
 
-// As in the greedy list, ties go by the first run, and not by how the plan was written.
+// Puts grids in the order that `cover` gives. That sorts by size alone, since its grids start out
+// in the order of their first runs. These come from several calls of it, in the order that the plan
+// was written, so they have to be put in that order first.
 fn largest_first(grids: [Grid]) -> List<Grid> {
   claim result.size == grids.size
   claim every run: Run { times_run(result, run) == times_run(grids, run) }

@@ -65,6 +65,21 @@ pub data World {
   same_major: Bool = false,
 }
 
+type Stage = world | plain | ragged | stand_ins | replacements
+
+// A test gives one seed to every stage that builds its world. Each stage derives a different one
+// from it, or it would repeat an earlier stage's draws, and their choices would go together. Any
+// values would do, so long as they differ.
+fn rng_for(stage: Stage, seed: u64) -> random.Rng {
+  random.new(match stage {
+    :world => seed
+    :plain => ~seed
+    :stand_ins => seed +% 1
+    :replacements => seed +% 2
+    :ragged => seed +% 3
+  })
+}
+
 // At least one number, in any order.
 fn some_below(edit rng: random.Rng, size: Int) -> List<Int> {
   sure = rng.below(size)
@@ -116,7 +131,7 @@ fn some_phone(edit rng: random.Rng, id: Int, needed: [Property]) -> Phone {
 }
 
 pub fn some_world(seed: u64) -> World {
-  var rng = random.new(seed)
+  var rng = rng_for(:world, seed)
   essential = [Property.os, :nfc].filter(property => rng.below(4) < 3 - 2 * Int(property))
   old_phones = List.filled_by(3, id => some_phone(edit rng, id, essential))
   lab = some_below(edit rng, 6).map(id => some_phone(edit rng, id, []))
@@ -155,7 +170,7 @@ fn some_plain_matrix(edit rng: random.Rng, name: Text) -> Matrix {
 
 // The lab has most of the old phones, on every system, so the written grids often stay complete.
 pub fn some_plain_world(seed: u64) -> World {
-  var world = some_world(seed), rng = random.new(~seed)
+  var world = some_world(seed), rng = rng_for(:plain, seed)
   for id in 0..3 {
     if world.lab.any(phone => phone.id == id) or rng.below(3) == 0 { continue }
     world.lab.push(some_phone(edit rng, id, []))
@@ -172,7 +187,7 @@ pub fn some_plain_world(seed: u64) -> World {
 // Its written grids may overlap, and each matrix's own has a hole. There are many languages and
 // orientations, so that merging one written grid at a time often beats merging them all together.
 pub fn some_ragged_world(seed: u64) -> World {
-  var world = some_plain_world(seed), rng = random.new(seed +% 3)
+  var world = some_plain_world(seed), rng = rng_for(:ragged, seed)
   world.matrices = List.filled_by(2, at => {
     grids = List.filled_by(4, _ => {
       some_axes(edit rng, [3, 4, 8, 6], false).map(values => copy values.first_items(3))
@@ -191,7 +206,7 @@ pub fn Matrix.systems(self) -> List<Int> {
 
 // Gives the world other systems, which the lab often lacks, and rules for their stand-ins.
 pub fn with_stand_ins(take world: World, seed: u64) -> World {
-  var rng = random.new(seed +% 1), renamed = List.filled_by(system_names.size, system => system)
+  var rng = rng_for(:stand_ins, seed), renamed = List.filled_by(system_names.size, system => system)
   count = system_names.size
   rng.shuffle(edit renamed)
   for edit matrix in world.matrices {
@@ -226,7 +241,7 @@ pub fn with_stand_ins(take world: World, seed: u64) -> World {
 
 // The lab has a stand-in of its own in place of some systems, so plain grids stay plain.
 pub fn with_point_releases(take world: World, seed: u64) -> World {
-  var rng = random.new(seed +% 1)
+  var rng = rng_for(:stand_ins, seed)
   for system in some_below(edit rng, 4) {
     world.instead[system] = [system + 4]
     for edit phone in world.lab {
@@ -239,7 +254,7 @@ pub fn with_point_releases(take world: World, seed: u64) -> World {
 
 // Gives most of the plan's phones a list of replacements. No lab has phone 6.
 pub fn with_replacements(take world: World, seed: u64) -> World {
-  var rng = random.new(seed +% 2)
+  var rng = rng_for(:replacements, seed)
   for edit phone in world.old_phones {
     if rng.below(4) == 0 { continue }
     phone.replace_with = some_below(edit rng, 7).filter(id => id != phone.id)
