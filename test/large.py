@@ -3,24 +3,12 @@
 
 The optional argument is the number of phones. Each has 1,000 runs before exclusions.
 """
-import itertools
-import json
-import os
 import random
-import subprocess
-import sys
-import time
 
-AXES = ["devices", "systems", "languages", "orientations"]
-phone_count = int(sys.argv[1]) if len(sys.argv) > 1 else 200
+from harness import AXES, convert, large_grid, phone_count, runs
+
 rng = random.Random(1)
-
-base = {
-    "devices": [f"phone-{n}" for n in range(phone_count)],
-    "systems": [str(n) for n in range(10)],
-    "languages": [f"language-{n}" for n in range(50)],
-    "orientations": ["portrait", "landscape"],
-}
+base = large_grid([str(n) for n in range(10)])
 exclusions = [
     {axis: rng.sample(base[axis], 1) for axis in rng.sample(AXES, 3)} for _ in range(phone_count)
 ]
@@ -33,29 +21,12 @@ phones = {
 available = [n for n in range(phone_count - 4) if n % 4 < 2]
 lab = {f"phone-{n}": {"systems": base["systems"], **phones[f"phone-{n}"]} for n in available}
 
-with open("plan.json", "w") as file:
-    rules = {"essential": ["family"], "prefer": [{"nearest": "screen"}]}
-    matrix = {"name": "all", **base, "exclude": exclusions}
-    json.dump({"phones": phones, "rules": rules, "matrices": [matrix]}, file)
-with open("lab.json", "w") as file:
-    json.dump({"phones": lab}, file)
+rules = {"essential": ["family"], "prefer": [{"nearest": "screen"}]}
+matrix = {"name": "all", **base, "exclude": exclusions}
+plan = {"phones": phones, "rules": rules, "matrices": [matrix]}
+result = convert(plan, lab, exit_code=1, out="grids.json")
 
-started = time.monotonic()
-done = subprocess.run(
-    [os.environ["PROGRAM"], "plan.json", "lab.json", "--out", "grids.json"],
-    capture_output=True,
-    text=True,
-)
-summary = done.stderr.partition("\n")[0]
-print(f"{summary}, in {time.monotonic() - started:.1f} s")
-assert done.returncode == 1, done.stderr
-
-
-def runs(lists):
-    return itertools.product(*(lists.get(axis, base[axis]) for axis in AXES))
-
-
-excluded = {run for exclusion in exclusions for run in runs(exclusion)}
+excluded = set(runs(*({**base, **exclusion} for exclusion in exclusions)))
 expected, lost = set(), 0
 for device, *rest in set(runs(base)) - excluded:
     first = phones[device]["properties"]["family"] * 4
@@ -64,8 +35,6 @@ for device, *rest in set(runs(base)) - excluded:
     expected.update(allowed[:1])
     lost += not allowed
 
-with open("grids.json") as file:
-    grids = json.load(file)["plans"][0]["grids"]
-assert sorted(run for grid in grids for run in runs(grid)) == sorted(expected)
-assert f" {lost:,} lost)" in summary
-assert len(grids) < len(expected) / 100
+assert sorted(runs(*result.grids)) == sorted(expected)
+assert f" {lost:,} lost)" in result.summary
+assert len(result.grids) < len(expected) / 100

@@ -4,23 +4,12 @@
 The optional argument is the number of phones. Each has 1,000 runs.
 """
 import itertools
-import json
-import os
 import random
-import subprocess
-import sys
-import time
 
-AXES = ["devices", "systems", "languages", "orientations"]
-phone_count = int(sys.argv[1]) if len(sys.argv) > 1 else 200
+from harness import convert, large_grid, phone_count, runs
+
 rng = random.Random(1)
-
-base = {
-    "devices": [f"phone-{n}" for n in range(phone_count)],
-    "systems": [str(n) for n in range(10)],
-    "languages": [f"language-{n}" for n in range(50)],
-    "orientations": ["portrait", "landscape"],
-}
+base = large_grid([str(n) for n in range(10)])
 
 # Each phone lists half of the others, whether or not they're of its kind, which is essential.
 phones = {}
@@ -35,19 +24,8 @@ lab = {
     for name in base["devices"][::2]
 }
 
-with open("plan.json", "w") as file:
-    rules = {"essential": ["kind"]}
-    json.dump({"phones": phones, "rules": rules, "matrices": [{"name": "all", **base}]}, file)
-with open("lab.json", "w") as file:
-    json.dump({"phones": lab}, file)
-
-started = time.monotonic()
-done = subprocess.run(
-    [os.environ["PROGRAM"], "plan.json", "lab.json"], capture_output=True, text=True
-)
-summary = done.stderr.partition("\n")[0]
-print(f"{summary}, in {time.monotonic() - started:.1f} s")
-assert done.returncode == 0, summary
+plan = {"phones": phones, "rules": {"essential": ["kind"]}, "matrices": [{"name": "all", **base}]}
+result = convert(plan, lab, exit_code=0)
 
 expected, moves = set(), {}
 for device, system in itertools.product(base["devices"], base["systems"]):
@@ -62,12 +40,10 @@ for device, system in itertools.product(base["devices"], base["systems"]):
     if chosen != device:
         moves[device, chosen] = moves.get((device, chosen), 0) + 100
 
-grids = json.loads(done.stdout)["plans"][0]["grids"]
-written = (run for grid in grids for run in itertools.product(*(grid[axis] for axis in AXES)))
-assert sorted(written) == sorted(expected)
+assert sorted(runs(*result.grids)) == sorted(expected)
 
 # Most runs merge, so the grids alone wouldn't show which phone got them.
-lines = done.stderr.splitlines()
+lines = result.report.splitlines()
 assert sorted(line.partition(" of ")[0].strip() for line in lines if " -> " in line) == sorted(
     f"{device} -> {chosen}: {count:,}" for (device, chosen), count in moves.items()
 )
