@@ -1,106 +1,47 @@
-// Decides where each wanted run of a matrix is performed, if anywhere.
+// Decides where each wanted run of a matrix is performed, if anywhere. It stays on its own phone if
+// it can, or else goes to a substitute, or else to a stand-in for its system.
 part of plan
 
-// `ranking` holds the phones that match the essential properties of the run's phone, best first.
-fn place(run: Run, ranking: [Text], matrix: Matrix, lab: Lab) -> Outcome {
-  claim (result is :kept) == lab.offers(run.device, run.system)
-  claim result is not :changed(_, _) | :lost(:stand_ins_excluded)
-  claim if result is :moved(device) {
-    any at in 0..ranking.size {
-      ranking[at] == device
-        and can_take(run, device, matrix.exclusions, lab)
-        and every earlier in 0..at { not can_take(run, ranking[earlier], matrix.exclusions, lab) }
+// What came of looking for a place for a run. It's `excluded` if the lab has such places, and an
+// exclusion rules out every one.
+type Search = found(device: Text, system: Text) | excluded | not_offered
+
+// Finds the first of `devices` that can take the run on any of `systems`, with the first of those.
+fn search(run: Run, devices: [Text], systems: [Text], exclusions: [Pattern], lab: Lab) -> Search {
+  claim if result is :found(device, system) {
+    (any at in 0..devices.size {
+      devices[at] == device and every earlier in 0..at {
+        not can_take_any(run, devices[earlier], systems, exclusions, lab)
+      }
+    })
+      and any at in 0..systems.size {
+        systems[at] == system
+          and can_take(Run { ..run, system }, device, exclusions, lab)
+          and every earlier in 0..at {
+            not can_take(Run { ..run, system: systems[earlier] }, device, exclusions, lab)
+          }
+      }
+  } else {
+    (every device in devices { not can_take_any(run, device, systems, exclusions, lab) })
+      and (result is :excluded) == any device in devices { offers_any(lab, device, systems) }
+  }
+
+  if systems.is_empty() { return :not_offered }
+
+  var is_offered = false
+  for device in devices {
+    phone = lab.phones.get(device) else continue
+    for system in systems {
+      if not phone.systems.has(system) { continue }
+      if not matches_any(exclusions, Run { ..run, device, system }) {
+        return :found(device, system)
+      }
+
+      is_offered = true
     }
   }
 
-  claim if result is :lost(loss) {
-    (every device in ranking { not can_take(run, device, matrix.exclusions, lab) })
-      and (loss is :no_match) == ranking.is_empty()
-      and (loss is :all_excluded) == any device in ranking { lab.offers(device, run.system) }
-  }
-
-  if lab.offers(run.device, run.system) { return :kept }
-
-  var loss: Loss = if ranking.is_empty() { :no_match } else { :no_system }
-  for device in ranking {
-    if not lab.offers(device, run.system) { continue }
-    if not matrix.excludes(on_device(run, device)) { return :moved(device) }
-    loss = :all_excluded
-  }
-
-  :lost(loss)
-}
-
-fn best_stand_in(
-  run: Run,
-  device: Text,
-  stand_ins: [Text],
-  exclusions: [Pattern],
-  lab: Lab,
-) -> Text? {
-  claim if result is some(system) {
-    any at in 0..stand_ins.size {
-      stand_ins[at] == system
-        and can_take(Run { ..run, system }, device, exclusions, lab)
-        and every earlier in 0..at {
-          not can_take(Run { ..run, system: stand_ins[earlier] }, device, exclusions, lab)
-        }
-    }
-  }
-
-  claim if result is none { not can_take_any(run, device, stand_ins, exclusions, lab) }
-
-  phone = try lab.phones.get(device)
-  stand_ins.first_where(system => {
-    phone.systems.has(system) and not matches_any(exclusions, Run { ..run, device, system })
-  })
-}
-
-fn offers_any(lab: Lab, device: Text, systems: [Text]) -> Bool {
-  claim result == any system in systems { has_phone_with(lab, device, system) }
-
-  lab.phones.get(device) is some(phone) and systems.any(system => phone.systems.has(system))
-}
-
-// What becomes of a run that can't stay on its own system, where `loss` says why it can't.
-fn Plan.place_on_stand_in(
-  self,
-  run: Run,
-  loss: Loss,
-  ranking: [Text],
-  stand_ins: [Text],
-  exclusions: [Pattern],
-  matrix: Matrix,
-  lab: Lab,
-) -> Outcome {
-  proved require @is_ranking(lab, run.device, ranking), @are_stand_ins(lab, run.system, stand_ins)
-  proved require every system in stand_ins { matrix.are_exclusions_on(system, exclusions) }
-  claim result is :changed(_, _) | :lost(_)
-  claim if result is :changed(device, system) { @is_best_change(matrix, lab, run, device, system) }
-  claim if result is :lost(reason) {
-    @cannot_change(matrix, lab, run)
-      and reason == if @has_candidate(matrix, lab, run) { Loss.stand_ins_excluded } else { loss }
-  }
-
-  if stand_ins.is_empty() or matrix.exact_systems.has(run.system) { return :lost(loss) }
-
-  if best_stand_in(run, run.device, stand_ins, exclusions, lab) is some(system) {
-    return :changed(run.device, system)
-  }
-
-  for at, device in ranking {
-    invariant every earlier in 0..at {
-      not can_take_any(run, ranking[earlier], stand_ins, exclusions, lab)
-    }
-
-    if best_stand_in(run, device, stand_ins, exclusions, lab) is some(system) {
-      return :changed(device, system)
-    }
-  }
-
-  is_offered = offers_any(lab, run.device, stand_ins)
-    or ranking.any(device => offers_any(lab, device, stand_ins))
-  :lost(if is_offered { :stand_ins_excluded } else { loss })
+  if is_offered { :excluded } else { :not_offered }
 }
 
 // The stand-ins for each system that the matrix lists, best first.
@@ -135,14 +76,90 @@ pub fn all_stand_ins(by_system: Map<Text, List<Text>>) -> Set<Text> {
   systems
 }
 
+// What's the same for every run of one matrix.
+type Placer {
+  plan: read Plan,
+  matrix: read Matrix,
+  lab: read Lab,
+  stand_ins: Map<Text, List<Text>>,
+
+  // The matrix's exclusions match a system by its exact name. These also match any equal version,
+  // and apply only to a run that would move to a stand-in.
+  stand_in_exclusions: List<Pattern>,
+}
+  claim every run: Run {
+    if @matrix.wants(run) {
+      @stand_ins.get(run.system) is some(listed) and @plan.are_stand_ins(@lab, run.system, listed)
+    }
+  }
+
+  claim every _, listed in @stand_ins {
+    every system in listed { @matrix.are_exclusions_on(system, @stand_in_exclusions) }
+  }
+
+fn Placer.new(plan: Plan, matrix: Matrix, lab: Lab) -> Placer {
+  stand_ins = plan.stand_ins(matrix, lab)
+  stand_in_exclusions = matrix.exclusions_on(all_stand_ins(stand_ins))
+  Placer { plan, matrix, lab, stand_ins, stand_in_exclusions }
+}
+
+fn Placer.find_substitute(self, run: Run, ranking: [Text]) -> Search {
+  proved require @plan.is_ranking(@lab, run.device, ranking)
+  claim if result is :found(device, _) {
+    @plan.is_best_substitute(@matrix, @lab, run, device)
+  } else {
+    (every device: Text { not @plan.may_substitute(@matrix, @lab, run, device) })
+      and (result is :excluded) == @plan.explains(@lab, run, :all_excluded)
+  }
+
+  search(run, ranking, [run.system], @matrix.exclusions, @lab)
+}
+
+// The run's own phone is tried first, and then the substitutes.
+fn Placer.find_stand_in(self, run: Run, ranking: [Text]) -> Search {
+  proved require @matrix.wants(run), @plan.is_ranking(@lab, run.device, ranking)
+  claim if result is :found(device, system) {
+    @plan.is_best_change(@matrix, @lab, run, device, system)
+  } else {
+    @plan.cannot_change(@matrix, @lab, run)
+      and (result is :excluded) == @plan.has_candidate(@matrix, @lab, run)
+  }
+
+  if @matrix.exact_systems.has(run.system) { return :not_offered }
+
+  systems = @stand_ins[run.system]
+  on_own_phone = search(run, [run.device], systems, @stand_in_exclusions, @lab)
+  if on_own_phone is :found(_, _) { return on_own_phone }
+
+  on_substitute = search(run, ranking, systems, @stand_in_exclusions, @lab)
+  if on_substitute is :not_offered { on_own_phone } else { on_substitute }
+}
+
+// `ranking` holds the phones that match the essential properties of the run's phone, best first.
+fn Placer.place(self, run: Run, ranking: [Text]) -> Outcome {
+  proved require @matrix.wants(run), @plan.is_ranking(@lab, run.device, ranking)
+  claim @plan.is_fair(@matrix, @lab, run, result)
+
+  if @lab.offers(run.device, run.system) { return :kept }
+
+  substitute = @find_substitute(run, ranking)
+  if substitute is :found(device, _) { return :moved(device) }
+
+  stand_in = @find_stand_in(run, ranking)
+  if stand_in is :found(device, system) { return :changed(device, system) }
+
+  if stand_in is :excluded { return :lost(:stand_ins_excluded) }
+  if substitute is :excluded { return :lost(:all_excluded) }
+  :lost(if ranking.is_empty() { :no_match } else { :no_system })
+}
+
 fn Plan.place_all(self, matrix: Matrix, lab: Lab) -> Outcomes {
   proved require @describes_phones_of(matrix)
   claim every run: Run { result.has(run) == matrix.wants(run) }
   claim every run, outcome in result { @is_fair(matrix, lab, run, outcome) }
 
+  placer = Placer(self, matrix, lab)
   var rankings = Map<Text, List<Text>>(), outcomes = Outcomes()
-  stand_ins = @stand_ins(matrix, lab)
-  widened = matrix.exclusions_on(all_stand_ins(stand_ins))
   wanted = matrix.wanted_runs()
   for run in wanted {
     invariant every each: Run {
@@ -157,17 +174,7 @@ fn Plan.place_all(self, matrix: Matrix, lab: Lab) -> Outcomes {
       rankings[run.device] = @rules.ranked_substitutes(phone, lab)
     }
 
-    ranking = rankings[run.device]
-    var outcome = place(run, ranking, matrix, lab)
-    prove @is_ranking(lab, run.device, ranking)
-    if outcome is :lost(loss) {
-      prove ranking.is_empty() or @matches_essentials(lab, run.device, ranking[0])
-      prove @explains(lab, run, loss) and @is_stranded(matrix, lab, run)
-      outcome = @place_on_stand_in(run, loss, ranking, stand_ins[run.system], widened, matrix, lab)
-    }
-
-    prove @is_fair(matrix, lab, run, outcome)
-    outcomes[run] = outcome
+    outcomes[run] = placer.place(run, rankings[run.device])
   }
 
   outcomes

@@ -11,6 +11,10 @@ spec fn can_take_any(
   any system in systems { can_take(Run { ..run, system }, device, exclusions, lab) }
 }
 
+spec fn offers_any(lab: Lab, device: Text, systems: [Text]) -> Bool {
+  any system in systems { has_phone_with(lab, device, system) }
+}
+
 // Whether `ranking` holds just the phones that may take the place of `replaced`, best first.
 spec fn Plan.is_ranking(self, lab: Lab, replaced: Text, ranking: [Text]) -> Bool {
   (every device: Text {
