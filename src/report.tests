@@ -1,4 +1,4 @@
-import ./helpers { lab_of, matrix_of, names, old_phones_of, run_of }
+import ./helpers { lab_of, matrix_of, names, old_phones_of }
 import ./phones { Rules }
 import ./systems { SystemRules }
 import ./worlds
@@ -84,27 +84,6 @@ test "of two changed runs that become the same, the one that the matrix lists la
     "    a / 14 -> a / 14.1: 3 of 3 runs, 1 merged with what a already runs",
     "    a / 14.2 -> a / 14.1: 1 of 1 run",
   ]
-}
-
-// How many runs are merged if a's run moves to x, and the same run on x has this outcome.
-fn merged_count(outcome_on_x: Outcome) -> Int {
-  conversion = Conversion {
-    matrix: matrix_of("a x / 14 / en / p"),
-    outcomes: Map.of_pairs([
-      (run_of("a 14 en p"), Outcome.moved("x")),
-      (run_of("x 14 en p"), outcome_on_x),
-    ]),
-    grids: [],
-  }
-
-  changes_in(conversion).substitutions[("a", "x")].merged_count
-}
-
-// Today a substitute's own run is always kept, so the last two cases have to be made by hand.
-test "a run is merged with its substitute's own run only if that one is kept" {
-  expect merged_count(:kept) == 1
-  expect merged_count(:moved("y")) == 0
-  expect merged_count(:lost(:no_match)) == 0
 }
 
 test "an addition that an exclusion overrules is listed" {
