@@ -1,249 +1,168 @@
 // Finds what a conversion changed: the runs that moved, and the coverage that disappeared.
 import ./grid { Axis, Run }
 import ./matrix { Matrix }
-import ./outcome { Loss, Outcome, on_device }
+import ./outcome { Loss, Outcome, Outcomes }
 import ./phones { Lab }
 import ./plan { Conversion, Plan }
 
-// The runs of one old phone that moved to one substitute, or from one system to one stand-in. A run
-// is merged if it was already going to be performed, so that two wanted runs have become one.
-pub data Substitution { runs: Set<Run> = Set(), merged_count: Int = 0 }
+// A run moves either to a substitute on its own system, or to a stand-in on any phone.
+pub type MoveKind = substitution | system_change
 
-// Both maps' keys begin with the old phone.
-pub data Changes {
-  substitutions: Map<(Text, Text), Substitution> = Map(),
-  losses: Map<(Text, Loss), Set<Run>> = Map(),
-  wanted_by_device: Map<Text, Int> = Map(),
-}
+// One end of a move. It has a system only if the move changes that.
+pub data Place { device: Text, system: Text? }
 
-spec fn Changes.lists(self, phone: Text, outcome: Outcome, run: Run) -> Bool {
-  match outcome {
-    :kept | :changed(_, _) => false
-    :moved(device) => @substitutions.get((phone, device)) is some(listed) and listed.runs.has(run)
-    :lost(loss) => @losses.get((phone, loss)) is some(runs) and runs.has(run)
+pub data Route { from: Place, to: Place }
+
+// The runs that took one route. A run is merged if it's performed anyway for another, so that two
+// wanted runs have become one.
+pub data Move { runs: Set<Run> = Set(), merged_count: Int = 0 }
+
+spec fn Place.holds(self, run: Run, kind: MoveKind) -> Bool {
+  @device == run.device and match kind {
+    :substitution => @system is none
+    :system_change => @system == run.system
   }
 }
 
-spec fn Changes.merged_count(self, phone: Text, device: Text) -> Int {
-  if @substitutions.get((phone, device)) is some(listed) { listed.merged_count } else { 0 }
+spec fn Route.carries(self, run: Run, outcome: Outcome, kind: MoveKind) -> Bool {
+  @from.holds(run, kind) and match kind {
+    :substitution => @to.system is none and outcome == :moved(@to.device)
+    :system_change => @to.system is some(system) and outcome == :changed(@to.device, system)
+  }
 }
 
-// Whether the run at this position is one of `phone`'s, and moved onto a run that `device` performs
-// anyway: for itself, or for an earlier run.
-spec fn is_merged(outcomes: Map<Run, Outcome>, at: Int, phone: Text, device: Text) -> Bool {
+// Whether one of the runs before position `end` came to `target` by this kind of move.
+spec fn has_arrived(outcomes: Outcomes, kind: MoveKind, end: Int, target: Run) -> Bool {
+  any at in 0..min(end, outcomes.size) {
+    match kind {
+      :substitution =>
+        outcomes.value_at(at) is :moved(device) and Run { ..outcomes.key_at(at), device } == target
+      :system_change => outcomes.value_at(at) is :changed(device, system)
+        and Run { ..outcomes.key_at(at), device, system } == target
+    }
+  }
+}
+
+// Whether `target` is performed for a run that counts before the one at this position. A kept run
+// counts first, then the substitutions in order, and then the changes of system in order.
+spec fn is_taken(outcomes: Outcomes, kind: MoveKind, at: Int, target: Run) -> Bool {
+  outcomes.get(target) == :kept
+    or (kind is :system_change and has_arrived(outcomes, :substitution, outcomes.size, target))
+    or has_arrived(outcomes, kind, at, target)
+}
+
+// Whether the run at this position took the route, and is performed there anyway.
+spec fn is_merged(outcomes: Outcomes, kind: MoveKind, at: Int, route: Route) -> Bool {
   if at < 0 or at >= outcomes.size { return false }
   run = outcomes.key_at(at)
-  target = on_device(run, device)
-  run.device == phone
-    and outcomes.value_at(at) == :moved(device)
-    and (outcomes.get(target) == :kept or was_moved_to(outcomes, at, target))
+  target = Run { ..run, device: route.to.device, system: route.to.system else run.system }
+  route.carries(run, outcomes.value_at(at), kind) and is_taken(outcomes, kind, at, target)
 }
 
-// Whether one of the runs before position `end` moved onto `target`.
-spec fn was_moved_to(outcomes: Map<Run, Outcome>, end: Int, target: Run) -> Bool {
-  any at in 0..min(end, outcomes.size) {
-    outcomes.value_at(at) is :moved(device) and on_device(outcomes.key_at(at), device) == target
+// It's inline so that looking a place up needn't copy its names.
+inline fn MoveKind.place_of(self, run: Run) -> Place {
+  Place { device: run.device, system: if self is :system_change { run.system } else { none } }
+}
+
+fn MoveKind.covers(self, outcome: Outcome) -> Bool {
+  match self {
+    :substitution => outcome is :moved(_)
+    :system_change => outcome is :changed(_, _)
   }
 }
 
-pub fn changes_in(conversion: Conversion) -> Changes {
-  spec outcomes = conversion.outcomes
-
-  // Each moved or lost run is listed under its own phone and outcome, and nothing else is.
-  claim every phone: Text {
-    every outcome: Outcome {
-      every run: Run {
-        result.lists(phone, outcome, run)
-          == (outcome is :moved(_) | :lost(_)
-            and run.device == phone
-            and outcomes.get(run) == outcome)
-      }
-    }
+fn runs_on_their_own_system(outcomes: Outcomes) -> Set<Run> {
+  claim every run: Run {
+    result.has(run) == is_taken(outcomes, :system_change, 0, run)
   }
-
-  claim every phone: Text {
-    (result.wanted_by_device.get(phone) else 0)
-      == outcomes.entry_list().count(entry => entry.key.device == phone)
-  }
-
-  claim every phone: Text {
-    every device: Text {
-      result.merged_count(phone, device)
-        == range_list(0, outcomes.size).count(at => is_merged(outcomes, at, phone, device))
-    }
-  }
-
-  var changes = Changes {}, moved_to = Set<Run>()
-  for run, outcome in conversion.outcomes {
-    spec done = outcomes.size - _rest.size()
-
-    invariant every phone: Text {
-      every fate: Outcome {
-        every seen: Run {
-          changes.lists(phone, fate, seen)
-            == (fate is :moved(_) | :lost(_)
-              and seen.device == phone
-              and outcomes.get(seen) == fate
-              and not _rest.has(seen))
-        }
-      }
-    }
-
-    invariant every phone: Text {
-      (changes.wanted_by_device.get(phone) else 0)
-        == outcomes.entry_list()[..done].count(entry => entry.key.device == phone)
-    }
-
-    invariant every target: Run {
-      if outcomes.get(target) != :kept {
-        moved_to.has(target) == was_moved_to(outcomes, done, target)
-      }
-    }
-
-    invariant every phone: Text {
-      every device: Text {
-        changes.merged_count(phone, device)
-          == range_list(0, done).count(at => is_merged(outcomes, at, phone, device))
-      }
-    }
-
-    changes.wanted_by_device.increment(run.device)
-    match outcome {
-      :kept | :changed(_, _) => {}
-      :moved(device) => {
-        edit substitution =
-          changes.substitutions.get_or_insert((run.device, device), Substitution {})
-        substitution.runs.add(run)
-        target = on_device(run, device)
-        if conversion.outcomes.get(target) is some(:kept) or not moved_to.add(target) {
-          substitution.merged_count += 1
-        }
-      }
-      :lost(loss) => changes.losses.get_or_insert((run.device, loss), Set()).add(run)
-    }
-  }
-
-  changes
-}
-
-// A phone, and a system on it.
-pub data Setup { device: Text, system: Text }
-
-fn setup_of(run: Run) -> Setup { Setup { device: run.device, system: run.system } }
-
-// Whether `target` is performed for a run that keeps its system.
-spec fn is_run_unchanged(outcomes: Map<Run, Outcome>, target: Run) -> Bool {
-  any wanted, outcome in outcomes {
-    outcome is not :changed(_, _) and outcome.performed(wanted) == target
-  }
-}
-
-// Whether one of the runs before position `end` changed system and became `target`.
-spec fn was_changed_to(outcomes: Map<Run, Outcome>, end: Int, target: Run) -> Bool {
-  any at in 0..min(end, outcomes.size) {
-    outcomes.value_at(at) is :changed(device, system)
-      and Run { ..outcomes.key_at(at), device, system } == target
-  }
-}
-
-// Whether the run at this position went from one setup to the other, and is performed there anyway.
-spec fn is_merged_change(outcomes: Map<Run, Outcome>, at: Int, from: Setup, to: Setup) -> Bool {
-  if at < 0 or at >= outcomes.size { return false }
-  run = outcomes.key_at(at)
-  target = Run { ..run, device: to.device, system: to.system }
-  run.device == from.device
-    and run.system == from.system
-    and outcomes.value_at(at) == :changed(to.device, to.system)
-    and (is_run_unchanged(outcomes, target) or was_changed_to(outcomes, at, target))
-}
-
-pub type SystemChanges = Map<(Setup, Setup), Substitution>
-
-spec fn lists_change(changes: SystemChanges, from: Setup, to: Setup, run: Run) -> Bool {
-  changes.get((from, to)) is some(listed) and listed.runs.has(run)
-}
-
-spec fn merged_changes(changes: SystemChanges, from: Setup, to: Setup) -> Int {
-  if changes.get((from, to)) is some(listed) { listed.merged_count } else { 0 }
-}
-
-spec fn is_change(outcomes: Map<Run, Outcome>, from: Setup, to: Setup, run: Run) -> Bool {
-  run.device == from.device
-    and run.system == from.system
-    and outcomes.get(run) == :changed(to.device, to.system)
-}
-
-fn runs_on_their_own_system(outcomes: Map<Run, Outcome>) -> Set<Run> {
-  claim every run: Run { result.has(run) == is_run_unchanged(outcomes, run) }
 
   Set.of(outcomes.filter_map((wanted, outcome) => {
     if outcome is :changed(_, _) { none } else { outcome.performed(wanted) }
   }))
 }
 
-// The runs that changed system, by where they were wanted and where they're performed.
-pub fn system_changes(outcomes: Map<Run, Outcome>) -> SystemChanges {
-  claim every from: Setup {
-    every to: Setup {
-      every run: Run {
-        lists_change(result, from, to, run) == is_change(outcomes, from, to, run)
-      }
+pub fn moves(outcomes: Outcomes, kind: MoveKind) -> Map<Route, Move> {
+  // Each run that moved in this way is listed under its own route, and nothing else is.
+  claim every route: Route {
+    every run: Run {
+      (result.get(route) is some(move) and move.runs.has(run))
+        == (outcomes.get(run) is some(outcome) and route.carries(run, outcome, kind))
     }
   }
 
-  claim every from: Setup {
-    every to: Setup {
-      merged_changes(result, from, to)
-        == range_list(0, outcomes.size).count(at => is_merged_change(outcomes, at, from, to))
-    }
+  claim every route: Route {
+    (result.get(route)?.merged_count else 0)
+      == range_list(0, outcomes.size).count(at => is_merged(outcomes, kind, at, route))
   }
 
-  var changes = SystemChanges()
-  if not outcomes.any((_, outcome) => outcome is :changed(_, _)) { return changes }
+  var found = Map<Route, Move>()
+  if not outcomes.any((_, outcome) => kind.covers(outcome)) { return found }
 
-  var performed = runs_on_their_own_system(outcomes)
+  // Only kept runs count before a substitution, and it's quicker to look those up than to collect
+  // them.
+  var taken = if kind is :substitution { Set<Run>() } else { runs_on_their_own_system(outcomes) }
   for run, outcome in outcomes {
     spec done = outcomes.size - _rest.size()
 
-    invariant every from: Setup {
-      every to: Setup {
-        every seen: Run {
-          lists_change(changes, from, to, seen)
-            == (is_change(outcomes, from, to, seen) and not _rest.has(seen))
-        }
+    invariant every route: Route {
+      every seen: Run {
+        (found.get(route) is some(listed) and listed.runs.has(seen))
+          == (outcomes.get(seen) is some(fate)
+            and route.carries(seen, fate, kind)
+            and not _rest.has(seen))
       }
     }
 
-    invariant every target: Run {
-      performed.has(target)
-        == (is_run_unchanged(outcomes, target) or was_changed_to(outcomes, done, target))
+    invariant every each: Run {
+      (taken.has(each) or (kind is :substitution and outcomes.get(each) == :kept))
+        == is_taken(outcomes, kind, done, each)
     }
 
-    invariant every from: Setup {
-      every to: Setup {
-        merged_changes(changes, from, to)
-          == range_list(0, done).count(at => is_merged_change(outcomes, at, from, to))
-      }
+    invariant every route: Route {
+      (found.get(route)?.merged_count else 0)
+        == range_list(0, done).count(at => is_merged(outcomes, kind, at, route))
     }
 
-    :changed(device, system) = outcome else continue
-    edit change = changes.get_or_insert((setup_of(run), Setup { device, system }), Substitution {})
-    change.runs.add(run)
-    if not performed.add(Run { ..run, device, system }) { change.merged_count += 1 }
+    if not kind.covers(outcome) { continue }
+    target = outcome.performed(run) else panic("a run that moved is performed")
+    edit move =
+      found.get_or_insert(Route { from: kind.place_of(run), to: kind.place_of(target) }, Move {})
+    move.runs.add(run)
+    is_kept = kind is :substitution and outcomes.get(target) is some(:kept)
+    if is_kept or not taken.add(target) { move.merged_count += 1 }
   }
 
-  changes
+  found
 }
 
-pub fn wanted_by_setup(outcomes: Map<Run, Outcome>) -> Map<Setup, Int> {
-  claim every setup: Setup {
-    (result.get(setup) else 0) == outcomes.entry_list()
-      .count(entry => entry.key.device == setup.device and entry.key.system == setup.system)
+// How many runs are wanted at each place that this kind of move could start from.
+pub fn wanted_counts(outcomes: Outcomes, kind: MoveKind) -> Map<Place, Int> {
+  claim every place: Place {
+    (result.get(place) else 0) == outcomes.entry_list().count(entry => place.holds(entry.key, kind))
   }
 
-  var counts = Map<Setup, Int>()
-  for run, _ in outcomes { counts.increment(setup_of(run)) }
+  var counts = Map<Place, Int>()
+  for run, _ in outcomes { counts.increment(kind.place_of(run)) }
   counts
+}
+
+// The lost runs, by their phone and the reason.
+pub fn losses(outcomes: Outcomes) -> Map<(Text, Loss), Set<Run>> {
+  claim every phone: Text {
+    every loss: Loss {
+      every run: Run {
+        (result.get((phone, loss)) is some(runs) and runs.has(run))
+          == (run.device == phone and outcomes.get(run) == :lost(loss))
+      }
+    }
+  }
+
+  var found = Map<(Text, Loss), Set<Run>>()
+  for run, outcome in outcomes {
+    if outcome is :lost(loss) { found.get_or_insert((run.device, loss), Set()).add(run) }
+  }
+
+  found
 }
 
 pub fn vanished_values(conversion: Conversion, axis: Axis) -> Set<Text> {

@@ -1,17 +1,13 @@
-import ./helpers { matrix_of, run_of }
+import ./helpers { run_of }
 
 // How many runs are merged if a's run moves to x, and the same run on x has this outcome.
 fn merged_count(outcome_on_x: Outcome) -> Int {
-  conversion = Conversion {
-    matrix: matrix_of("a x / 14 / en / p"),
-    outcomes: Map.of_pairs([
-      (run_of("a 14 en p"), Outcome.moved("x")),
-      (run_of("x 14 en p"), outcome_on_x),
-    ]),
-    grids: [],
-  }
+  outcomes =
+    Map.of_pairs([(run_of("a 14 en p"), Outcome.moved("x")), (run_of("x 14 en p"), outcome_on_x)])
 
-  changes_in(conversion).substitutions[("a", "x")].merged_count
+  from = Place { device: "a", system: none }
+  to = Place { device: "x", system: none }
+  moves(outcomes, :substitution)[Route { from, to }].merged_count
 }
 
 // Today a substitute's own run is always kept, so the last two cases have to be made by hand.

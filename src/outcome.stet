@@ -11,13 +11,11 @@ pub type Outcome = kept | moved(Text) | changed(device: Text, system: Text) | lo
 // Every wanted run of a matrix, in the order that it lists them.
 pub type Outcomes = Map<Run, Outcome>
 
-pub fn on_device(run: Run, device: Text) -> Run { Run { ..run, device } }
-
 // The run that the lab performs for this wanted run, if there is one.
 pub fn Outcome.performed(self, wanted: Run) -> Run? {
   match self {
     :kept => wanted
-    :moved(device) => on_device(wanted, device)
+    :moved(device) => Run { ..wanted, device }
     :changed(device, system) => Run { ..wanted, device, system }
     :lost(_) => none
   }

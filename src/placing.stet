@@ -7,7 +7,14 @@ part of plan
 type Search = found(device: Text, system: Text) | excluded | not_offered
 
 // Finds the first of `devices` that can take the run on any of `systems`, with the first of those.
-fn search(run: Run, devices: [Text], systems: [Text], exclusions: [Pattern], lab: Lab) -> Search {
+// It's inline because that's faster for the callers that pass one device or one system.
+inline fn search(
+  run: Run,
+  devices: [Text],
+  systems: [Text],
+  exclusions: [Pattern],
+  lab: Lab,
+) -> Search {
   claim if result is :found(device, system) {
     (any at in 0..devices.size {
       devices[at] == device and every earlier in 0..at {
@@ -169,12 +176,12 @@ fn Plan.place_all(self, matrix: Matrix, lab: Lab) -> Outcomes {
     invariant every replaced, ranking in rankings { @is_ranking(lab, replaced, ranking) }
     invariant every placed, outcome in outcomes { @is_fair(matrix, lab, placed, outcome) }
 
-    if not rankings.has(run.device) {
+    ranking = rankings.get_or_insert_by(run.device, () => {
       phone = @phones.get(run.device) else panic("a plan describes every phone that it uses")
-      rankings[run.device] = @rules.ranked_substitutes(phone, lab)
-    }
+      @rules.ranked_substitutes(phone, lab)
+    })
 
-    outcomes[run] = placer.place(run, rankings[run.device])
+    outcomes[run] = placer.place(run, ranking)
   }
 
   outcomes

@@ -4,7 +4,7 @@ part placing, specs/plan, proofs/plan
 import ./cover { times_run }
 import ./grid { Grid, Run }
 import ./matrix { Matrix, Pattern, matches_any }
-import ./outcome { Loss, Outcome, Outcomes, on_device, performed_runs }
+import ./outcome { Loss, Outcome, Outcomes, performed_runs }
 import ./phones { Lab, OldPhone, Rules }
 import ./merging { has_runs, stay_plain }
 

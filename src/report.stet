@@ -1,10 +1,9 @@
 // Puts a conversion's findings into words.
 import printf
 import ./cover
-import ./findings { Changes, Substitution }
+import ./findings { MoveKind, Place }
 import ./grid { Axis, Grid, Run }
-import ./matrix { Matrix }
-import ./outcome { Loss, Outcome }
+import ./outcome { Loss, Outcomes }
 import ./phones { Lab }
 import ./plan { Conversion, Plan }
 
@@ -33,35 +32,27 @@ fn summary_line(conversion: Conversion) -> Text {
   "{conversion.matrix.name}: {before}, now {runs_text(performed)} in {grids}"
 }
 
-// `device` took these runs, out of `wanted`. They're listed unless it took them all.
-fn move_lines(move: Substitution, title: Str, device: Str, wanted: Int) -> List<Text> {
-  var line = "{title}: {move.runs.size.with_commas()} of {runs_text(wanted)}"
-  if move.merged_count > 0 {
-    line += ", {move.merged_count.with_commas()} merged with what {device} already runs"
-  }
-
-  if move.runs.size < wanted { [line] + indented(grid_lines(move.runs)) } else { [line] }
+fn place_text(place: Place) -> Text {
+  if place.system is some(system) { "{place.device} / {system}" } else { place.device }
 }
 
-fn substitution_lines(changes: Changes) -> List<Text> {
+// A route's runs are listed, unless they're all that were wanted where it starts.
+fn move_lines(outcomes: Outcomes, kind: MoveKind) -> List<Text> {
+  moves = findings.moves(outcomes, kind)
+  if moves.is_empty() { return [] }
+
+  wanted_counts = findings.wanted_counts(outcomes, kind)
   var lines = List<Text>()
-  for (replaced, device), substitution in changes.substitutions {
-    wanted = changes.wanted_by_device[replaced]
-    lines.append(move_lines(substitution, "{replaced} -> {device}", device, wanted))
-  }
+  for route, move in moves {
+    wanted = wanted_counts[route.from]
+    title = "{place_text(route.from)} -> {place_text(route.to)}"
+    var line = "{title}: {move.runs.size.with_commas()} of {runs_text(wanted)}"
+    if move.merged_count > 0 {
+      line += ", {move.merged_count.with_commas()} merged with what {route.to.device} already runs"
+    }
 
-  lines
-}
-
-fn system_change_lines(outcomes: Map<Run, Outcome>) -> List<Text> {
-  changes = findings.system_changes(outcomes)
-  if changes.is_empty() { return [] }
-
-  wanted = findings.wanted_by_setup(outcomes)
-  var lines = List<Text>()
-  for (from, to), change in changes {
-    title = "{from.device} / {from.system} -> {to.device} / {to.system}"
-    lines.append(move_lines(change, title, to.device, wanted[from]))
+    lines.push(line)
+    if move.runs.size < wanted { lines.append(indented(grid_lines(move.runs))) }
   }
 
   lines
@@ -74,9 +65,9 @@ table explanation(loss: Loss) -> Str {
   :stand_ins_excluded => "excluded with every system that could stand in"
 }
 
-fn loss_lines(changes: Changes, old_plan: Plan) -> List<Text> {
+fn loss_lines(outcomes: Outcomes, old_plan: Plan) -> List<Text> {
   var lines = List<Text>()
-  for (device, loss), runs in changes.losses {
+  for (device, loss), runs in findings.losses(outcomes) {
     var line = "{device}: {runs_text(runs.size)}, {explanation(loss)}"
     essential = old_plan.rules.essential_for(old_plan.phones[device])
     if not essential.is_empty() { line += " (essential: {essential.keys().join(", ")})" }
@@ -87,34 +78,24 @@ fn loss_lines(changes: Changes, old_plan: Plan) -> List<Text> {
   lines
 }
 
-fn values_line(axis: Axis, values: Set<Text>) -> Text? {
-  if values.is_empty() { none } else { "{axis.field}: {values.keys().sorted().join(", ")}" }
-}
-
-fn vanished_lines(conversion: Conversion) -> List<Text> {
-  Axis.all.filter_map(axis => values_line(axis, findings.vanished_values(conversion, axis)))
-}
-
-fn unknown_value_lines(matrix: Matrix, old_plan: Plan, lab: Lab) -> List<Text> {
-  Axis.all.filter_map(
-    axis => values_line(axis, findings.unknown_values(matrix, axis, old_plan, lab))
-  )
+// A line for each axis that has any values.
+fn value_lines(values_on: fn(Axis) -> Set<Text>) -> List<Text> {
+  Axis.all.filter_map(axis => {
+    values = values_on(axis)
+    if values.is_empty() { none } else { "{axis.field}: {values.keys().sorted().join(", ")}" }
+  })
 }
 
 pub fn report(conversion: Conversion, old_plan: Plan, lab: Lab) -> Text {
-  changes = findings.changes_in(conversion)
-  details = section("Substitutions", substitution_lines(changes))
-    + section("Changed systems", system_change_lines(conversion.outcomes))
-    + section("Lost runs", loss_lines(changes, old_plan))
-    + section("No longer tested at all", vanished_lines(conversion))
-    + section(
-      "Added, but also excluded, so left out",
-      grid_lines(conversion.matrix.overruled_runs()),
-    )
-    + section(
-      "Excluded, but never listed (misspelled?)",
-      unknown_value_lines(conversion.matrix, old_plan, lab),
-    )
+  Conversion { matrix, outcomes, .. } = conversion
+  vanished = value_lines(axis => findings.vanished_values(conversion, axis))
+  unknown = value_lines(axis => findings.unknown_values(matrix, axis, old_plan, lab))
+  details = section("Substitutions", move_lines(outcomes, :substitution))
+    + section("Changed systems", move_lines(outcomes, :system_change))
+    + section("Lost runs", loss_lines(outcomes, old_plan))
+    + section("No longer tested at all", vanished)
+    + section("Added, but also excluded, so left out", grid_lines(matrix.overruled_runs()))
+    + section("Excluded, but never listed (misspelled?)", unknown)
 
   // Names come from the files, and mustn't add a line or steer the terminal.
   lines = [summary_line(conversion)] + indented(details)
