@@ -166,7 +166,7 @@ fn check_properties(plan: Plan) {
   }
 
   for preference in plan.rules.prefer {
-    (:same(property) | :nearest(property)) = preference
+    property = preference.property()
     if not plan.phones.any((_, phone) => phone.properties.has(property)) {
       fail Invalid { reason: "a rule prefers {property}, which no phone of the plan states" }
     }

@@ -26,6 +26,11 @@ pub data Lab is Json { phones: Map<Text, LabPhone> }
 // Each case holds the name of a property.
 pub type Preference = same(Text) | nearest(Text)
 
+pub fn Preference.property(self) -> read Text {
+  (:same(property) | :nearest(property)) = self
+  property
+}
+
 // A preference only breaks the ties that earlier ones leave.
 pub data Rules {
   essential: Set<Text> = Set(),

@@ -1,4 +1,8 @@
-// Points out where the lab's phones differ from what the plan says, so that a rule may not work.
+// Points out the parts of a plan that may not work as their author meant: a property that's
+// unstated or that the lab disagrees about, and a listed replacement or stand-in that can't be
+// used.
+//
+// Each kind of warning has a function that finds its names, and `warnings` puts them into words.
 import printf
 import ./phones { Lab, agree_on }
 import ./plan { Plan }
@@ -10,10 +14,7 @@ fn preferred(old_plan: Plan) -> Set<Text> {
         or old_plan.rules.prefer.has(:nearest(property)))
   }
 
-  Set.of(old_plan.rules.prefer.map(preference => {
-    (:same(property) | :nearest(property)) = preference
-    property
-  }))
+  Set.of(old_plan.rules.prefer.map(preference => copy preference.property()))
 }
 
 fn essential_or_preferred(old_plan: Plan) -> Set<Text> {
@@ -60,6 +61,36 @@ fn unstated(old_plan: Plan, lab: Lab) -> Set<Text> {
   essential_or_preferred(old_plan).difference(stated)
 }
 
+// Pairs each name with each of the items that `items_of` gives for it.
+fn pairs<T: Key + Copy + Owned>(
+  names: Set<Text>,
+  items_of: fn(Text) -> List<T>,
+) -> List<(Text, T)> {
+  proved require every name in names { items_of(name).all_distinct(item => item) }
+  claim every name: Text {
+    every item: T {
+      result.has((name, item)) == (names.has(name) and items_of(name).has(item))
+    }
+  }
+
+  // No warning is given twice.
+  claim result.all_distinct(pair => pair)
+
+  var found = List<(Text, T)>()
+  for name in names {
+    for item in take items_of(name) { found.push((name, item)) }
+  }
+
+  found
+}
+
+// This is quicker than `filter`, since it builds no Set.
+fn those_where(names: Set<Text>, is_chosen: fn(Text) -> Bool) -> List<Text> {
+  names.filter_map(name => if is_chosen(name) { copy name } else { none })
+}
+
+fn phone_names(old_plan: Plan) -> Set<Text> { Set.of(old_plan.phones.keys()) }
+
 spec fn disagree(old_plan: Plan, lab: Lab, name: Text, property: Text) -> Bool {
   old_plan.phones.get(name) is some(phone)
     and lab.phones.get(name) is some(namesake)
@@ -69,38 +100,20 @@ spec fn disagree(old_plan: Plan, lab: Lab, name: Text, property: Text) -> Bool {
 }
 
 // Each phone and essential property to which the lab's phone of that name gives another value.
-fn disagreements(old_plan: Plan, lab: Lab) -> Set<(Text, Text)> {
+fn disagreements(old_plan: Plan, lab: Lab) -> List<(Text, Text)> {
   claim every name: Text {
     every property: Text {
       result.has((name, property)) == disagree(old_plan, lab, name, property)
     }
   }
 
-  var found = Set<(Text, Text)>()
-  for name, phone in old_plan.phones {
-    invariant every seen: Text {
-      every property: Text {
-        found.has((seen, property))
-          == (disagree(old_plan, lab, seen, property) and not _rest.has(seen))
-      }
-    }
-
-    namesake = lab.phones.get(name) else continue
-    differing = old_plan.rules.essential_for(phone).filter(property => {
-      namesake.properties.get(property) is some(value) and phone.properties.get(property) != value
+  pairs(phone_names(old_plan), name => {
+    phone = old_plan.phones[name]
+    namesake = lab.phones.get(name) else return []
+    those_where(old_plan.rules.essential_for(phone), property => {
+      namesake.properties.has(property) and not agree_on(property, phone, namesake)
     })
-
-    prove every property: Text {
-      differing.has(property) == disagree(old_plan, lab, name, property)
-    }
-
-    pairs = differing.map(property => (name, property))
-    prove every property in differing { pairs.has((name, property)) }
-    prove every pair in pairs { pair.0 == name and differing.has(pair.1) }
-    found.extend(pairs)
-  }
-
-  found
+  })
 }
 
 spec fn is_missing(old_plan: Plan, lab: Lab, name: Text, replacement: Text) -> Bool {
@@ -111,37 +124,17 @@ spec fn is_missing(old_plan: Plan, lab: Lab, name: Text, replacement: Text) -> B
 }
 
 // Each phone of the plan, with each name in its list that the lab has no phone of.
-fn missing_replacements(old_plan: Plan, lab: Lab) -> Set<(Text, Text)> {
+fn missing_replacements(old_plan: Plan, lab: Lab) -> List<(Text, Text)> {
   claim every name: Text {
     every replacement: Text {
       result.has((name, replacement)) == is_missing(old_plan, lab, name, replacement)
     }
   }
 
-  var found = Set<(Text, Text)>()
-  for name, phone in old_plan.phones {
-    invariant every seen: Text {
-      every each: Text {
-        found.has((seen, each)) == (is_missing(old_plan, lab, seen, each) and not _rest.has(seen))
-      }
-    }
-
-    listed = phone.replace_with else continue
-    spec before = found
-    for replacement in listed {
-      invariant every seen: Text {
-        every each: Text {
-          found.has((seen, each))
-            == (before.has((seen, each))
-              or (seen == name and is_missing(old_plan, lab, name, each) and not _rest.has(each)))
-        }
-      }
-
-      if not lab.phones.has(replacement) { found.add((name, replacement)) }
-    }
-  }
-
-  found
+  pairs(phone_names(old_plan), name => {
+    listed = old_plan.phones[name].replace_with else return []
+    those_where(listed, replacement => not lab.phones.has(replacement))
+  })
 }
 
 spec fn is_skipped(old_plan: Plan, name: Text, property: Text) -> Bool {
@@ -152,36 +145,24 @@ spec fn is_skipped(old_plan: Plan, name: Text, property: Text) -> Bool {
 }
 
 // Each phone of the plan, with each preferred property that it doesn't state.
-fn skipped_preferences(old_plan: Plan) -> Set<(Text, Text)> {
-  claim every pair: (Text, Text) { result.has(pair) == is_skipped(old_plan, pair.0, pair.1) }
-
-  properties = preferred(old_plan)
-  var found = Set<(Text, Text)>()
-  for name, phone in old_plan.phones {
-    invariant every pair: (Text, Text) {
-      found.has(pair) == (is_skipped(old_plan, pair.0, pair.1) and not _rest.has(pair.0))
-    }
-
-    spec before = found
-    for property in properties {
-      invariant every pair: (Text, Text) {
-        found.has(pair)
-          == (before.has(pair)
-            or (pair.0 == name and is_skipped(old_plan, name, pair.1) and not _rest.has(pair.1)))
-      }
-
-      if not phone.properties.has(property) { found.add((name, property)) }
+fn skipped_preferences(old_plan: Plan) -> List<(Text, Text)> {
+  claim every name: Text {
+    every property: Text {
+      result.has((name, property)) == is_skipped(old_plan, name, property)
     }
   }
 
-  found
+  properties = preferred(old_plan)
+  pairs(phone_names(old_plan), name => {
+    those_where(properties, property => not old_plan.phones[name].properties.has(property))
+  })
 }
 
 // A phone of the plan, a name in its list and a property.
-type Mismatch = (Text, Text, Text)
+type Mismatch = (Text, (Text, Text))
 
 spec fn is_mismatch(old_plan: Plan, lab: Lab, mismatch: Mismatch) -> Bool {
-  (name, replacement, property) = mismatch
+  (name, (replacement, property)) = mismatch
   old_plan.phones.get(name) is some(phone)
     and phone.replace_with is some(listed)
     and listed.has(replacement)
@@ -192,43 +173,18 @@ spec fn is_mismatch(old_plan: Plan, lab: Lab, mismatch: Mismatch) -> Bool {
 }
 
 // Each essential property that keeps a phone of the lab from replacing one that lists it.
-fn mismatches(old_plan: Plan, lab: Lab) -> Set<Mismatch> {
+fn mismatches(old_plan: Plan, lab: Lab) -> List<Mismatch> {
   claim every each: Mismatch { result.has(each) == is_mismatch(old_plan, lab, each) }
 
-  var found = Set<Mismatch>()
-  for name, phone in old_plan.phones {
-    invariant every each: Mismatch {
-      found.has(each) == (is_mismatch(old_plan, lab, each) and not _rest.has(each.0))
-    }
-
-    listed = phone.replace_with else continue
+  pairs(phone_names(old_plan), name => {
+    phone = old_plan.phones[name]
+    listed = phone.replace_with else return []
     essential = old_plan.rules.essential_for(phone)
-    spec before_phone = found
-    for replacement in listed {
-      invariant every each: Mismatch {
-        found.has(each)
-          == (before_phone.has(each)
-            or (is_mismatch(old_plan, lab, each) and each.0 == name and not _rest.has(each.1)))
-      }
-
-      other = lab.phones.get(replacement) else continue
-      spec before = found
-      for property in essential {
-        invariant every each: Mismatch {
-          found.has(each)
-            == (before.has(each)
-              or (is_mismatch(old_plan, lab, each)
-                and each.0 == name
-                and each.1 == replacement
-                and not _rest.has(each.2)))
-        }
-
-        if not agree_on(property, phone, other) { found.add((name, replacement, property)) }
-      }
-    }
-  }
-
-  found
+    pairs(listed, replacement => {
+      other = lab.phones.get(replacement) else return []
+      those_where(essential, property => not agree_on(property, phone, other))
+    })
+  })
 }
 
 spec fn is_missing_stand_in(old_plan: Plan, lab: Lab, system: Text, stand_in: Text) -> Bool {
@@ -238,37 +194,21 @@ spec fn is_missing_stand_in(old_plan: Plan, lab: Lab, system: Text, stand_in: Te
 }
 
 // Each system in `instead`, with each name in its list that no phone of the lab has as a system.
-fn missing_stand_ins(old_plan: Plan, lab: Lab) -> Set<(Text, Text)> {
-  claim every pair: (Text, Text) {
-    result.has(pair) == is_missing_stand_in(old_plan, lab, pair.0, pair.1)
+fn missing_stand_ins(old_plan: Plan, lab: Lab) -> List<(Text, Text)> {
+  claim every system: Text {
+    every stand_in: Text {
+      result.has((system, stand_in)) == is_missing_stand_in(old_plan, lab, system, stand_in)
+    }
   }
 
   // A large lab has many systems to collect.
-  if old_plan.rules.systems.instead.is_empty() { return Set() }
+  instead = old_plan.rules.systems.instead
+  if instead.is_empty() { return [] }
 
   offered = lab.systems()
-  var found = Set<(Text, Text)>()
-  for system, listed in old_plan.rules.systems.instead {
-    invariant every pair: (Text, Text) {
-      found.has(pair)
-        == (is_missing_stand_in(old_plan, lab, pair.0, pair.1) and not _rest.has(pair.0))
-    }
-
-    spec before = found
-    for stand_in in listed {
-      invariant every pair: (Text, Text) {
-        found.has(pair)
-          == (before.has(pair)
-            or (pair.0 == system
-              and is_missing_stand_in(old_plan, lab, system, pair.1)
-              and not _rest.has(pair.1)))
-      }
-
-      if not offered.has(stand_in) { found.add((system, stand_in)) }
-    }
-  }
-
-  found
+  pairs(Set.of(instead.keys()), system => {
+    those_where(instead[system], stand_in => not offered.has(stand_in))
+  })
 }
 
 pub fn warnings(old_plan: Plan, lab: Lab) -> List<Text> {
@@ -277,23 +217,23 @@ pub fn warnings(old_plan: Plan, lab: Lab) -> List<Text> {
     lines.push("warning: no phone in the lab states {property}")
   }
 
-  for (name, property) in disagreements(old_plan, lab).keys().sorted() {
+  for (name, property) in disagreements(old_plan, lab).sorted() {
     lines.push("warning: the plan and the lab disagree about {property} on {name}")
   }
 
-  for (name, missing) in missing_replacements(old_plan, lab).keys().sorted() {
+  for (name, missing) in missing_replacements(old_plan, lab).sorted() {
     lines.push("warning: the lab has no {missing} to replace {name}")
   }
 
-  for (name, property) in skipped_preferences(old_plan).keys().sorted() {
+  for (name, property) in skipped_preferences(old_plan).sorted() {
     lines.push("warning: {name} doesn't state the preferred property {property}")
   }
 
-  for (name, listed, property) in mismatches(old_plan, lab).keys().sorted() {
+  for (name, (listed, property)) in mismatches(old_plan, lab).sorted() {
     lines.push("warning: {name} can't be replaced by {listed}, which doesn't match {property}")
   }
 
-  for (system, missing) in missing_stand_ins(old_plan, lab).keys().sorted() {
+  for (system, missing) in missing_stand_ins(old_plan, lab).sorted() {
     lines.push("warning: system {system} can't be replaced by {missing}, which the lab lacks")
   }
 
