@@ -159,6 +159,17 @@ pub fn losses(outcomes: Outcomes) -> Map<(Text, Loss), Set<Run>> {
 
   var found = Map<(Text, Loss), Set<Run>>()
   for run, outcome in outcomes {
+    invariant every phone: Text {
+      every reason: Loss {
+        every seen: Run {
+          (found.get((phone, reason)) is some(runs) and runs.has(seen))
+            == (seen.device == phone
+              and outcomes.get(seen) == :lost(reason)
+              and not _rest.has(seen))
+        }
+      }
+    }
+
     if outcome is :lost(loss) { found.get_or_insert((run.device, loss), Set()).add(run) }
   }
 

@@ -135,10 +135,41 @@ fn Placer.find_stand_in(self, run: Run, ranking: [Text]) -> Search {
   if @matrix.exact_systems.has(run.system) { return :not_offered }
 
   systems = @stand_ins[run.system]
+  prove every device: Text {
+    every system: Text {
+      @plan.is_candidate(@matrix, @lab, run, device, system)
+        == ((device == run.device or ranking.has(device))
+          and systems.has(system)
+          and has_phone_with(@lab, device, system))
+    }
+  }
+
+  prove every system in systems { @matrix.are_exclusions_on(system, @stand_in_exclusions) }
+
+  prove every device: Text {
+    every system: Text {
+      @plan.may_change(@matrix, @lab, run, device, system)
+        == ((device == run.device or ranking.has(device))
+          and systems.has(system)
+          and can_take(Run { ..run, system }, device, @stand_in_exclusions, @lab))
+    }
+  }
+
   on_own_phone = search(run, [run.device], systems, @stand_in_exclusions, @lab)
   if on_own_phone is :found(_, _) { return on_own_phone }
 
+  prove not can_take_any(run, run.device, systems, @stand_in_exclusions, @lab)
+  prove every system: Text { not @plan.may_change(@matrix, @lab, run, run.device, system) }
   on_substitute = search(run, ranking, systems, @stand_in_exclusions, @lab)
+  prove if on_substitute is not :found(_, _) {
+    every device in ranking {
+      every system in systems {
+        not can_take(Run { ..run, system }, device, @stand_in_exclusions, @lab)
+      }
+    }
+  }
+
+  prove on_substitute is :found(_, _) or @plan.cannot_change(@matrix, @lab, run)
   if on_substitute is :not_offered { on_own_phone } else { on_substitute }
 }
 

@@ -61,12 +61,30 @@ fn unstated(old_plan: Plan, lab: Lab) -> Set<Text> {
   essential_or_preferred(old_plan).difference(stated)
 }
 
+fn pairs_of<T: Key + Copy + Owned>(name: Text, items_of: fn(Text) -> List<T>) -> List<(Text, T)> {
+  claim every first: Text {
+    every item: T {
+      result.has((first, item)) == (first == name and items_of(name).has(item))
+    }
+  }
+
+  claim if items_of(name).all_distinct(item => item) { result.all_distinct(pair => pair) }
+
+  items_of(name).map(item => (name, item))
+}
+
 // Pairs each name with each of the items that `items_of` gives for it.
 fn pairs<T: Key + Copy + Owned>(
   names: Set<Text>,
   items_of: fn(Text) -> List<T>,
 ) -> List<(Text, T)> {
-  proved require every name in names { items_of(name).all_distinct(item => item) }
+  proved require every name in names {
+    if items_of(name) returns items { items.all_distinct(item => item) }
+  }
+
+  // A caller's proof can only look inside its closure if it knows that the calls returned.
+  claim every name in names { pairs_of(name, items_of) returns _ }
+
   claim every name: Text {
     every item: T {
       result.has((name, item)) == (names.has(name) and items_of(name).has(item))
@@ -78,7 +96,16 @@ fn pairs<T: Key + Copy + Owned>(
 
   var found = List<(Text, T)>()
   for name in names {
-    for item in take items_of(name) { found.push((name, item)) }
+    invariant found.all_distinct(pair => pair)
+    invariant every seen in names { _rest.has(seen) or pairs_of(seen, items_of) returns _ }
+    invariant every seen: Text {
+      every item: T {
+        found.has((seen, item))
+          == (names.has(seen) and not _rest.has(seen) and items_of(seen).has(item))
+      }
+    }
+
+    found.append(pairs_of(name, items_of))
   }
 
   found
@@ -86,6 +113,9 @@ fn pairs<T: Key + Copy + Owned>(
 
 // This is quicker than `filter`, since it builds no Set.
 fn those_where(names: Set<Text>, is_chosen: fn(Text) -> Bool) -> List<Text> {
+  claim every name: Text { result.has(name) == (names.has(name) and is_chosen(name)) }
+  claim result.all_distinct(name => name)
+
   names.filter_map(name => if is_chosen(name) { copy name } else { none })
 }
 
