@@ -16,18 +16,8 @@ inline fn search(
   lab: Lab,
 ) -> Search {
   claim if result is :found(device, system) {
-    (any at in 0..devices.size {
-      devices[at] == device and every earlier in 0..at {
-        not can_take_any(run, devices[earlier], systems, exclusions, lab)
-      }
-    })
-      and any at in 0..systems.size {
-        systems[at] == system
-          and can_take(Run { ..run, system }, device, exclusions, lab)
-          and every earlier in 0..at {
-            not can_take(Run { ..run, system: systems[earlier] }, device, exclusions, lab)
-          }
-      }
+    is_first_device(run, device, devices, systems, exclusions, lab)
+      and is_first_system(run, device, system, systems, exclusions, lab)
   } else {
     (every device in devices { not can_take_any(run, device, systems, exclusions, lab) })
       and (result is :excluded) == any device in devices { offers_any(lab, device, systems) }
@@ -135,40 +125,12 @@ fn Placer.find_stand_in(self, run: Run, ranking: [Text]) -> Search {
   if @matrix.exact_systems.has(run.system) { return :not_offered }
 
   systems = @stand_ins[run.system]
-  prove every device: Text {
-    every system: Text {
-      @plan.is_candidate(@matrix, @lab, run, device, system)
-        == ((device == run.device or ranking.has(device))
-          and systems.has(system)
-          and has_phone_with(@lab, device, system))
-    }
-  }
-
-  prove every system in systems { @matrix.are_exclusions_on(system, @stand_in_exclusions) }
-
-  prove every device: Text {
-    every system: Text {
-      @plan.may_change(@matrix, @lab, run, device, system)
-        == ((device == run.device or ranking.has(device))
-          and systems.has(system)
-          and can_take(Run { ..run, system }, device, @stand_in_exclusions, @lab))
-    }
-  }
-
+  proof stand_in_choices(self, run, ranking, systems)
   on_own_phone = search(run, [run.device], systems, @stand_in_exclusions, @lab)
   if on_own_phone is :found(_, _) { return on_own_phone }
 
-  prove not can_take_any(run, run.device, systems, @stand_in_exclusions, @lab)
   prove every system: Text { not @plan.may_change(@matrix, @lab, run, run.device, system) }
   on_substitute = search(run, ranking, systems, @stand_in_exclusions, @lab)
-  prove if on_substitute is not :found(_, _) {
-    every device in ranking {
-      every system in systems {
-        not can_take(Run { ..run, system }, device, @stand_in_exclusions, @lab)
-      }
-    }
-  }
-
   prove on_substitute is :found(_, _) or @plan.cannot_change(@matrix, @lab, run)
   if on_substitute is :not_offered { on_own_phone } else { on_substitute }
 }

@@ -1,5 +1,5 @@
 // The old plan, and its conversion into grids that the new lab can run.
-part placing, specs/plan, proofs/plan
+part placing, specs/plan, specs/placing, proofs/plan
 
 import ./cover { times_run }
 import ./grid { Grid, Run }

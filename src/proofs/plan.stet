@@ -1,46 +1,33 @@
-// What the proofs of placing rely on, and the proof that `replace_with` never loses a run.
+// The lemmas behind a conversion's claims, and the proof that `replace_with` never loses a run.
 part of plan
 
-spec fn can_take_any(
-  run: Run,
-  device: Text,
-  systems: [Text],
-  exclusions: [Pattern],
-  lab: Lab,
-) -> Bool {
-  any system in systems { can_take(Run { ..run, system }, device, exclusions, lab) }
-}
+// The places that a search for a stand-in goes through are just those that the rules allow.
+proof fn stand_in_choices(placer: Placer, run: Run, ranking: [Text], systems: [Text]) {
+  spec plan = placer.plan
+  spec matrix = placer.matrix
+  spec lab = placer.lab
 
-spec fn offers_any(lab: Lab, device: Text, systems: [Text]) -> Bool {
-  any system in systems { has_phone_with(lab, device, system) }
-}
+  require plan.is_ranking(lab, run.device, ranking), plan.are_stand_ins(lab, run.system, systems)
+  require not matrix.exact_systems.has(run.system)
+  require every system in systems { matrix.are_exclusions_on(system, placer.stand_in_exclusions) }
 
-// Whether `ranking` holds just the phones that may take the place of `replaced`, best first.
-spec fn Plan.is_ranking(self, lab: Lab, replaced: Text, ranking: [Text]) -> Bool {
-  (every device: Text {
-    ranking.has(device) == @matches_essentials(lab, replaced, device)
-  })
-    and every later in 0..ranking.size {
-      every at in 0..later { @ranks_before(lab, replaced, ranking[at], ranking[later]) }
+  claim every device: Text {
+    every system: Text {
+      plan.is_candidate(matrix, lab, run, device, system)
+        == ((device == run.device or ranking.has(device))
+          and systems.has(system)
+          and has_phone_with(lab, device, system))
     }
-}
+  }
 
-// Whether `listed` holds only stand-ins for `system`, best first, and all that the lab has.
-spec fn Plan.are_stand_ins(self, lab: Lab, system: Text, listed: [Text]) -> Bool {
-  (every name in listed { @rules.systems.allows(system, name) })
-    and (every device: Text {
-      every name: Text {
-        if has_phone_with(lab, device, name) and @rules.systems.allows(system, name) {
-          listed.has(name)
-        }
-      }
-    })
-    and every later in 0..listed.size {
-      every at in 0..later {
-        listed[at] == listed[later]
-          or @rules.systems.ranks_before(system, listed[at], listed[later])
-      }
+  claim every device: Text {
+    every system: Text {
+      plan.may_change(matrix, lab, run, device, system)
+        == ((device == run.device or ranking.has(device))
+          and systems.has(system)
+          and can_take(Run { ..run, system }, device, placer.stand_in_exclusions, lab))
     }
+  }
 }
 
 proof fn fair_runs_are_allowed(
