@@ -18,6 +18,23 @@ test "the example's grids are printed, and its lost runs make the exit code 1" w
   })
 }
 
+const readme: Str = embed "../README.md"
+
+test "the example in README.md runs as shown" with scenarios {
+  blocks = readme.split_text("\n\n```").list()[1..].map(rest => {
+    (_, some(inside)) = rest.cut('\n') else panic("a block has lines")
+    "{inside.cut_text("```").0}"
+  })
+
+  [plan, lab, _, grids, reported] = blocks else panic("the example has five blocks")
+  with_tool(() => {
+    write_file("plan.json", plan)
+    write_file("lab.json", lab)
+    expect run_command("plan.json lab.json")
+      == CommandResult { exit_code: 1, stdout: grids, stderr: reported }
+  })
+}
+
 test "--out gets the grids" with scenarios {
   with_tool(() => {
     expect run_command("plan lab --out new").stdout == ""
